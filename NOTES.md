@@ -1,0 +1,14 @@
+# Notes
+
+## Open questions
+- **Does a subreader align from its own start, or from its parent's?** SPEC.md doesn't say. It keeps its parent's positions, because a writer that reserves a length and then writes a padded body aligns from the start of the stream, and that has to read back.
+- **What does it mean to splice a bit string of the other order?** Its bits keep their sequence, so the first one that a reader of the string would see is the first one written. A number inside it therefore reads back mirrored.
+
+## Rules that must always hold
+1. A field reads back exactly as it was written, at any alignment and in either bit order.
+2. A value that's too wide for its field is refused, and a refused call changes nothing.
+3. No byte is released while it overlaps an unfilled gap.
+4. A finished byte is released as soon as no open gap holds it back, once and in order.
+5. A gap is filled only once, and filling it changes no other bit.
+6. A read that runs short leaves the position where it was, and no input makes a reader panic.
+7. A subreader never sees a bit outside its limits.

@@ -1,0 +1,3 @@
+# bitio
+
+A Stet package that reads and writes fields of any bit width, in either bit order.

@@ -1,0 +1,3 @@
+// Reads and writes fields of any bit width, in either bit order.
+
+pub module

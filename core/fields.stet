@@ -1,0 +1,87 @@
+// Says how a field's bits lie in bytes, and moves a whole field at a time.
+//
+// A field of up to 64 bits touches at most nine bytes. The code always works on all nine, so it has
+// no branch on a field's width or alignment, which a processor often can't predict.
+
+import hint
+
+// With msb_first, each byte is filled from its highest bit down, and a field begins with its
+// highest bit, as in JPEG. With lsb_first, both begin with their lowest bit, as in DEFLATE.
+pub type Order = msb_first | lsb_first
+
+pub const max_width = 64
+pub const window_size = 9
+
+pub type Width = Int where 0 <= it <= max_width
+
+// How many bits of its first byte come before a field.
+type Shift = Int where 0 <= it < 8
+
+// Item n has its n lowest bits set.
+const masks: [u64; max_width + 1] = make_masks()
+
+fn make_masks() -> [u64; max_width + 1] {
+  var table = [u64(0); max_width + 1]
+  for width in 1..=max_width { table[width] = u64.max_value() >> (max_width - width) }
+  table
+}
+
+// Returns the unsigned field that begins at this bit of the bytes.
+pub inline fn load(bytes: [u8], position: Int, width: Width, order: Order) -> u64 {
+  require 0 <= position, position + width <= 8 * bytes.size
+  tested claim result == field_at(bytes, position, width, order)
+
+  first = position >> 3
+  if first + window_size > bytes.size {
+    return load_near_end(bytes[first..], position & 7, width, order)
+  }
+
+  load_window(bytes[first..first + window_size], position & 7, width, order)
+}
+
+fn load_near_end(rest: [u8], shift: Shift, width: Width, order: Order) -> u64 {
+  require rest.size < window_size
+
+  hint.no_inline()
+  var window = [u8(0); window_size]
+  window[..rest.size].copy_from(rest)
+  load_window(window, shift, width, order)
+}
+
+inline fn load_window(window: [u8], shift: Shift, width: Width, order: Order) -> u64 {
+  require window.size == window_size
+
+  last = u64(window[8])
+  word = match order {
+    :msb_first => ((window.load_be64(0) <<% shift) | (last >> (8 - shift))).rotate_left(width & 63)
+    // The ninth byte is shifted in two steps, since one shift can't be by 64.
+    :lsb_first => (window.load_le64(0) >> shift) | ((last << 1) <<% (63 - shift))
+  }
+
+  word & masks[width]
+}
+
+// Returns the number that a field holds in two's complement.
+pub inline fn to_signed(field: u64, width: Width) -> Int {
+  sign_bit = masks[width] ^ (masks[width] >> 1)
+  Int.wrap((field ^ sign_bit) -% sign_bit)
+}
+
+// The claims are written in terms of these definitions, which go one bit at a time.
+
+pub spec fn bit_at(bytes: [u8], position: Int, order: Order) -> Int {
+  require 0 <= position < 8 * bytes.size
+
+  place = if order == :msb_first { 7 - position % 8 } else { position % 8 }
+  Int(bytes[position / 8]) / (1 << place) % 2
+}
+
+pub spec fn field_at(bytes: [u8], position: Int, width: Int, order: Order) -> Int {
+  require 0 <= position, 0 <= width, position + width <= 8 * bytes.size
+  decreases width
+
+  if width == 0 { return 0 }
+  first = bit_at(bytes, position, order)
+  rest = field_at(bytes, position + 1, width - 1, order)
+  if order == :msb_first { first * (1 << (width - 1)) + rest } else { first + 2 * rest }
+}

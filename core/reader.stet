@@ -1,0 +1,100 @@
+// Reads fields from a string of bits. A call that fails leaves the reader where it was.
+
+// Widths and lengths often come from the input, so each is tested, and none can cause a panic.
+must not panic
+
+import ./bits { Bits }
+import ./fields { Order, Width }
+
+pub type ReadError =
+  | too_short(wanted: Int, remaining: Int)
+  | bad_width(Int)  // A number has from 0 to 64 bits.
+  | negative_count(Int)
+
+ReadError is Shown {
+  fn text(self) -> Text {
+    match self {
+      :too_short(wanted, remaining) =>
+        "wanted {wanted.with_noun("bit", "bits")}, with {remaining} left"
+      :bad_width(width) => "a number has from 0 to 64 bits, and not {width}"
+      :negative_count(count) => "can't read a count of {count}, which is negative"
+    }
+  }
+}
+
+// The position counts bits from the start of the input.
+pub type Reader { input: Bits, pub readonly position: Int, end: Int }
+  where 0 <= position <= end <= input.size
+
+pub fn Reader.new(bytes: [u8], order: Order) -> Reader {
+  claim result.position == 0 and result.remaining() == 8 * bytes.size
+
+  input = Bits.new(bytes, order)
+  Reader { input, position: 0, end: input.size }
+}
+
+// Returns how many bits are left to read.
+pub fn Reader.remaining(self) -> Int { @end - @position }
+
+// Returns the next field, of up to 64 bits, without moving past it.
+pub inline fn Reader.peek_unsigned(self, width: Int) -> u64 fails ReadError {
+  claim succeeds == (0 <= width <= 64 and width <= @remaining())
+
+  if not 0 <= width <= fields.max_width { fail :bad_width(width) }
+  @check_available(width)
+  @input.field(@position, width)
+}
+
+// Returns the next field, of up to 64 bits in two's complement, without moving past it.
+pub inline fn Reader.peek_signed(self, width: Int) -> Int fails ReadError {
+  claim succeeds == (0 <= width <= 64 and width <= @remaining())
+
+  field = @peek_unsigned(width)
+  fields.to_signed(field, width)
+}
+
+// Reads a field of up to 64 bits.
+pub inline fn Reader.read_unsigned(edit self, width: Int) -> u64 fails ReadError {
+  claim succeeds == (0 <= width <= 64 and width <= (old self).remaining())
+  claim @has_advanced(old self, if succeeds { width } else { 0 })
+
+  value = @peek_unsigned(width)
+  @position += width
+  value
+}
+
+// Reads a field of up to 64 bits in two's complement.
+pub inline fn Reader.read_signed(edit self, width: Int) -> Int fails ReadError {
+  claim succeeds == (0 <= width <= 64 and width <= (old self).remaining())
+  claim @has_advanced(old self, if succeeds { width } else { 0 })
+
+  value = @peek_signed(width)
+  @position += width
+  value
+}
+
+pub inline fn Reader.read_bit(edit self) -> Bool fails ReadError {
+  claim succeeds == ((old self).remaining() > 0)
+  claim @has_advanced(old self, if succeeds { 1 } else { 0 })
+
+  @read_unsigned(1) == 1
+}
+
+// Moves past any number of bits.
+pub inline fn Reader.skip(edit self, count: Int) fails ReadError {
+  claim succeeds == (0 <= count <= (old self).remaining())
+  claim @has_advanced(old self, if succeeds { count } else { 0 })
+
+  @check_available(count)
+  @position += count
+}
+
+inline fn Reader.check_available(self, count: Int) fails ReadError {
+  if count < 0 { fail :negative_count(count) }
+  if count > @remaining() { fail :too_short(count, @remaining()) }
+}
+
+// Whether this is the earlier reader, moved on by some bits and otherwise the same.
+pub spec fn Reader.has_advanced(self, earlier: Reader, count: Int) -> Bool {
+  @position == earlier.position + count and @end == earlier.end and identical(@input, earlier.input)
+}

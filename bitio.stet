@@ -4,8 +4,12 @@ pub module
 
 import ./core/fields
 import ./core/reader
+import ./core/writer
 
 pub type Order = fields.Order
 
 pub type Reader = reader.Reader
 pub type ReadError = reader.ReadError
+
+pub type Writer = writer.Writer
+pub type WriteError = writer.WriteError

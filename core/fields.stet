@@ -61,13 +61,62 @@ inline fn load_window(window: [u8], shift: Shift, width: Width, order: Order) ->
   word & masks[width]
 }
 
+// Writes a field into bits that are zero, if the rest of its nine bytes are zero too. It loads only
+// the first byte, since a wider load would have to wait for both of the previous field's stores.
+pub inline fn store_last(edit bytes: [u8], position: Int, value: u64, width: Width, order: Order) {
+  require 0 <= position, (position >> 3) + window_size <= bytes.size
+
+  first = position >> 3
+  (word, last) = spread(value, position & 7, width, order)
+  match order {
+    :msb_first => bytes.store_be64(first, (u64(bytes[first]) << 56) | word)
+    :lsb_first => bytes.store_le64(first, u64(bytes[first]) | word)
+  }
+
+  bytes[first + 8] = last
+}
+
+// Returns a field's share of its first eight bytes, and of its ninth. The value has to fit.
+inline fn spread(value: u64, shift: Shift, width: Width, order: Order) -> (u64, u8) {
+  match order {
+    :msb_first => {
+      at_top = value.rotate_right(width & 63)
+      (at_top >> shift, u8.wrap(at_top <<% (8 - shift)))
+    }
+    :lsb_first => (value <<% shift, u8.wrap((value >> 1) >> (63 - shift)))
+  }
+}
+
+pub inline fn fits_unsigned(value: u64, width: Width) -> Bool {
+  claim result == is_unsigned_of(value, width)
+
+  value <= masks[width]
+}
+
+pub inline fn fits_signed(value: Int, width: Width) -> Bool {
+  claim result == is_signed_of(value, width)
+
+  to_signed(from_signed(value, width), width) == value
+}
+
+// Returns the lowest bits of a number in two's complement.
+pub inline fn from_signed(value: Int, width: Width) -> u64 { u64.wrap(value) & masks[width] }
+
 // Returns the number that a field holds in two's complement.
 pub inline fn to_signed(field: u64, width: Width) -> Int {
   sign_bit = masks[width] ^ (masks[width] >> 1)
   Int.wrap((field ^ sign_bit) -% sign_bit)
 }
 
-// The claims are written in terms of these definitions, which go one bit at a time.
+// The claims are written in terms of these definitions.
+
+pub spec fn is_unsigned_of(value: Int, width: Int) -> Bool {
+  0 <= width and 0 <= value < 1 << width
+}
+
+pub spec fn is_signed_of(value: Int, width: Int) -> Bool {
+  0 <= width and -(1 << width) <= 2 * value < 1 << width
+}
 
 pub spec fn bit_at(bytes: [u8], position: Int, order: Order) -> Int {
   require 0 <= position < 8 * bytes.size

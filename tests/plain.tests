@@ -27,6 +27,12 @@ pub fn unpack(bytes: [u8], order: Order) -> List<Bool> {
   bytes.flat_map(byte => field(byte, 8, order))
 }
 
+// The last byte is padded with zeros.
+pub fn pack(bits: [Bool], order: Order) -> List<u8> {
+  padded = bits + List.filled((8 - bits.size % 8) % 8, false)
+  padded.chunks(8).map(byte => u8(unsigned(byte, order)))
+}
+
 // Bytes with no pattern, so that a bit from the wrong place is likely to be noticed.
 pub fn noise(count: Int) -> List<u8> {
   List.filled_by(count, i => u8.wrap((u64(i + 1).pow(3) *% 0x9e37_79b9_7f4a_7c15) >> 56))

@@ -7,6 +7,7 @@ import ./core/reader
 import ./core/writer
 
 pub type Order = fields.Order
+pub type Boundary = fields.Boundary
 
 pub type Reader = reader.Reader
 pub type ReadError = reader.ReadError

@@ -14,6 +14,9 @@ pub const window_size = 9
 
 pub type Width = Int where 0 <= it <= max_width
 
+// A number of bits to align to. It needn't be a power of two.
+pub type Boundary = Size where it > 0
+
 // How many bits of its first byte come before a field.
 type Shift = Int where 0 <= it < 8
 
@@ -106,6 +109,15 @@ pub inline fn from_signed(value: Int, width: Width) -> u64 { u64.wrap(value) & m
 pub inline fn to_signed(field: u64, width: Width) -> Int {
   sign_bit = masks[width] ^ (masks[width] >> 1)
   Int.wrap((field ^ sign_bit) -% sign_bit)
+}
+
+// Returns how many bits there are from a position up to the next multiple of the boundary.
+pub inline fn padding(position: Int, boundary: Boundary) -> Size {
+  require position >= 0
+  claim result < boundary and (position + result) % boundary == 0
+
+  excess = position % boundary
+  if excess == 0 { 0 } else { boundary - excess }
 }
 
 // The claims are written in terms of these definitions.

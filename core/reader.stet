@@ -4,7 +4,7 @@
 must not panic
 
 import ./bits { Bits }
-import ./fields { Order, Width }
+import ./fields { Boundary, Order }
 
 pub type ReadError =
   | too_short(wanted: Int, remaining: Int)
@@ -87,6 +87,17 @@ pub inline fn Reader.skip(edit self, count: Int) fails ReadError {
 
   @check_available(count)
   @position += count
+}
+
+// Moves to the next multiple of the boundary, unless it's at one. The padding may hold any bits.
+pub inline fn Reader.align(edit self, boundary: Boundary = 8) fails ReadError {
+  spec count = fields.padding(old @position, boundary)
+
+  claim succeeds == (count <= (old self).remaining())
+  claim @has_advanced(old self, if succeeds { count } else { 0 })
+  claim if succeeds { @position % boundary == 0 }
+
+  @skip(fields.padding(@position, boundary))
 }
 
 inline fn Reader.check_available(self, count: Int) fails ReadError {

@@ -1,7 +1,7 @@
 // Writes fields, and hands over the bytes that are finished. A call that fails changes nothing.
 
 import ./buffer { Buffer }
-import ./fields { Order, Width, is_signed_of, is_unsigned_of }
+import ./fields { Boundary, Order, is_signed_of, is_unsigned_of }
 
 pub type WriteError =
   | too_wide(needed: Int, width: Int)
@@ -60,6 +60,14 @@ pub inline fn Writer.write_bit(edit self, bit: Bool) {
   @buffer.append(u64(bit), 1)
 }
 
+// Appends zeros up to the next multiple of the boundary, unless it's at one.
+pub inline fn Writer.align(edit self, boundary: Boundary = 8) {
+  claim @has_appended(old self, fields.padding((old self).position(), boundary))
+  claim @position() % boundary == 0
+
+  @buffer.append_zeros(fields.padding(@position(), boundary))
+}
+
 // Hands over the bytes that have been finished since the last call.
 pub fn Writer.take_bytes(edit self) -> List<u8> {
   claim result.size == @released_bytes - old @released_bytes
@@ -79,7 +87,7 @@ pub fn Writer.finish(edit self) -> List<u8> {
   claim 8 * @released_bytes == @position()
   claim 0 <= @position() - (old self).position() < 8
 
-  @buffer.append_zeros((-@position()).floor_mod(8))
+  @align()
   @take_bytes()
 }
 

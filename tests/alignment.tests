@@ -1,0 +1,34 @@
+import bitio { Order, Reader, Writer }
+import ./plain
+
+test "a reader skips just the padding that a writer adds" {
+  order = each(Order.all)
+  boundary = each(1, 3, 8, 32, 200)
+  for before in 0..=33 {
+    var writer = Writer.new(order), bits = List.filled(before, true)
+    for _ in 0..before { writer.write_bit(true) }
+
+    // The boundary counts from the start of the stream, even after its first bytes have gone.
+    taken = writer.take_bytes()
+    writer.align(boundary)
+    writer.write_unsigned(0b111, 3)
+    bytes = taken + writer.finish()
+
+    while bits.size % boundary != 0 { bits.push(false) }
+    expect bytes == plain.pack(bits + [true, true, true], order)
+
+    var reader = Reader.new(bytes, order)
+    reader.skip(before)
+    reader.align(boundary)
+    expect reader.position == bits.size and reader.read_unsigned(3) == 0b111
+  }
+}
+
+test "a boundary beyond the end leaves the position where it was" {
+  var reader = Reader.new([0xff, 0xff], :msb_first)
+  reader.skip(3)
+  expect reader.align(32) fails :too_short(29, 13)
+  expect reader.position == 3
+  reader.align()
+  expect reader.position == 8
+}

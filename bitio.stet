@@ -10,6 +10,7 @@ pub type Order = fields.Order
 pub type Boundary = fields.Boundary
 
 pub type Reader = reader.Reader
+pub type Mark = reader.Mark
 pub type ReadError = reader.ReadError
 
 pub type Writer = writer.Writer

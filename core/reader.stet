@@ -10,6 +10,7 @@ pub type ReadError =
   | too_short(wanted: Int, remaining: Int)
   | bad_width(Int)  // A number has from 0 to 64 bits.
   | negative_count(Int)
+  | mark_out_of_range(position: Int)
 
 ReadError is Shown {
   fn text(self) -> Text {
@@ -18,19 +19,24 @@ ReadError is Shown {
         "wanted {wanted.with_noun("bit", "bits")}, with {remaining} left"
       :bad_width(width) => "a number has from 0 to 64 bits, and not {width}"
       :negative_count(count) => "can't read a count of {count}, which is negative"
+      :mark_out_of_range(position) => "the mark at bit {position} is outside this reader's limits"
     }
   }
 }
 
-// The position counts bits from the start of the input.
-pub type Reader { input: Bits, pub readonly position: Int, end: Int }
-  where 0 <= position <= end <= input.size
+// It can read the bits of its input from start up to end. Positions count from the start of the
+// input, even in a subreader, so that alignment means the same as it did to the writer.
+pub type Reader { input: Bits, start: Int, pub readonly position: Int, end: Int }
+  where 0 <= start <= position <= end <= input.size
+
+// A position to come back to. It doesn't know which input it's from.
+pub type Mark { pub readonly position: Int }
 
 pub fn Reader.new(bytes: [u8], order: Order) -> Reader {
   claim result.position == 0 and result.remaining() == 8 * bytes.size
 
   input = Bits.new(bytes, order)
-  Reader { input, position: 0, end: input.size }
+  Reader { input, start: 0, position: 0, end: input.size }
 }
 
 // Returns how many bits are left to read.
@@ -100,6 +106,38 @@ pub inline fn Reader.align(edit self, boundary: Boundary = 8) fails ReadError {
   @skip(fields.padding(@position, boundary))
 }
 
+pub fn Reader.mark(self) -> Mark {
+  claim result.position == @position
+
+  Mark { position: @position }
+}
+
+// Returns to a mark, which may also be ahead after an earlier rewind. A reader and its subreaders
+// can use each other's marks, within their own limits.
+pub fn Reader.rewind(edit self, mark: Mark) fails ReadError {
+  claim succeeds == (@start <= mark.position <= @end)
+  claim @has_advanced(old self, if succeeds { mark.position - old @position } else { 0 })
+
+  if not @start <= mark.position <= @end { fail :mark_out_of_range(mark.position) }
+  @position = mark.position
+}
+
+// Returns a reader of just the next bits, and moves past them all. The two are then independent.
+pub inline fn Reader.subreader(edit self, count: Int) -> Reader fails ReadError {
+  claim succeeds == (0 <= count <= (old self).remaining())
+  claim @has_advanced(old self, if succeeds { count } else { 0 })
+  claim if succeeds {
+    result.start == old @position
+      and result.position == old @position
+      and result.end == @position
+      and identical(result.input, @input)
+  }
+
+  start = @position
+  @skip(count)
+  Reader { input: @input, start, position: start, end: @position }
+}
+
 inline fn Reader.check_available(self, count: Int) fails ReadError {
   if count < 0 { fail :negative_count(count) }
   if count > @remaining() { fail :too_short(count, @remaining()) }
@@ -107,5 +145,8 @@ inline fn Reader.check_available(self, count: Int) fails ReadError {
 
 // Whether this is the earlier reader, moved on by some bits and otherwise the same.
 pub spec fn Reader.has_advanced(self, earlier: Reader, count: Int) -> Bool {
-  @position == earlier.position + count and @end == earlier.end and identical(@input, earlier.input)
+  @position == earlier.position + count
+    and @start == earlier.start
+    and @end == earlier.end
+    and identical(@input, earlier.input)
 }

@@ -12,3 +12,6 @@
 5. A gap is filled only once, and filling it changes no other bit.
 6. A read that runs short leaves the position where it was, and no input makes a reader panic.
 7. A subreader never sees a bit outside its limits.
+
+## Other rules
+- A gap of no bits is never open. It holds nothing back, needn't be filled, and accepts an empty value any number of times.

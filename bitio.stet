@@ -3,6 +3,7 @@
 pub module
 
 import ./core/fields
+import ./core/gaps
 import ./core/reader
 import ./core/writer
 
@@ -14,4 +15,5 @@ pub type Mark = reader.Mark
 pub type ReadError = reader.ReadError
 
 pub type Writer = writer.Writer
+pub type Gap = gaps.Gap
 pub type WriteError = writer.WriteError

@@ -36,6 +36,13 @@ fn grow(edit bytes: List<u8>, needed: Int) {
   bytes.grow_to(needed + min(needed, max_spare_bytes), 0)
 }
 
+// Writes a field over bits that are still zero. The value has to fit the width.
+pub fn Buffer.fill(edit self, position: Int, value: u64, width: Width) {
+  require 0 <= position, position + width <= @size
+
+  fields.store(edit @bytes, position, value, width, @order)
+}
+
 // Returns the bytes that all eight bits have been written to.
 pub fn Buffer.whole_bytes(self) -> [u8] { @bytes[..@size >> 3] }
 

@@ -64,6 +64,20 @@ inline fn load_window(window: [u8], shift: Shift, width: Width, order: Order) ->
   word & masks[width]
 }
 
+// Writes a field into bits that are zero, and leaves the bits around it alone.
+pub inline fn store(edit bytes: [u8], position: Int, value: u64, width: Width, order: Order) {
+  require 0 <= position, (position >> 3) + window_size <= bytes.size
+
+  first = position >> 3
+  (word, last) = spread(value, position & 7, width, order)
+  match order {
+    :msb_first => bytes.store_be64(first, bytes.load_be64(first) | word)
+    :lsb_first => bytes.store_le64(first, bytes.load_le64(first) | word)
+  }
+
+  bytes[first + 8] |= last
+}
+
 // Writes a field into bits that are zero, if the rest of its nine bytes are zero too. It loads only
 // the first byte, since a wider load would have to wait for both of the previous field's stores.
 pub inline fn store_last(edit bytes: [u8], position: Int, value: u64, width: Width, order: Order) {

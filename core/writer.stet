@@ -2,10 +2,13 @@
 
 import ./buffer { Buffer }
 import ./fields { Boundary, Order, is_signed_of, is_unsigned_of }
+import ./gaps { Gap, Gaps }
 
 pub type WriteError =
   | too_wide(needed: Int, width: Int)
   | bad_width(Int)  // A number has from 0 to 64 bits.
+  | gap_not_open(position: Int)
+  | unfilled_gap(position: Int)
 
 WriteError is Shown {
   fn text(self) -> Text {
@@ -13,12 +16,16 @@ WriteError is Shown {
       :too_wide(needed, width) =>
         "the value needs {needed.with_noun("bit", "bits")}, but its field has {width}"
       :bad_width(width) => "a number has from 0 to 64 bits, and not {width}"
+      :gap_not_open(position) =>
+        "the gap at bit {position} is already filled, or is another writer's"
+      :unfilled_gap(position) => "the gap at bit {position} hasn't been filled"
     }
   }
 }
 
 pub type Writer {
   buffer: Buffer,
+  gaps: Gaps,
   // How many bytes have been handed over.
   pub readonly released_bytes: Size,
   // How many of those have left the buffer too.
@@ -26,11 +33,17 @@ pub type Writer {
 }
   claim @dropped_bytes <= @released_bytes
     and 8 * @released_bytes <= 8 * @dropped_bytes + @buffer.size
+  claim @gaps.are_before(8 * @dropped_bytes + @buffer.size)
+  // No byte is released while it overlaps an unfilled gap.
+  claim every gap: Gap {
+    if @gaps.is_open(gap) { 8 * @released_bytes <= gap.position }
+  }
 
 pub fn Writer.new(order: Order) -> Writer {
   claim result.position() == 0 and result.released_bytes == 0
+  claim every gap: Gap { not result.is_open(gap) }
 
-  Writer { buffer: Buffer.new(order), released_bytes: 0, dropped_bytes: 0 }
+  Writer { buffer: Buffer.new(order), gaps: Gaps.new(), released_bytes: 0, dropped_bytes: 0 }
 }
 
 // Returns how many bits have been written, including those that have been handed over.
@@ -68,27 +81,88 @@ pub inline fn Writer.align(edit self, boundary: Boundary = 8) {
   @buffer.append_zeros(fields.padding(@position(), boundary))
 }
 
-// Hands over the bytes that have been finished since the last call.
+// Appends a gap of any width, to be filled in later. Until then, no byte is handed over from its
+// first one on.
+pub fn Writer.reserve(edit self, width: Size) -> Gap {
+  claim result.position == (old self).position() and result.width == width
+  claim @position() == result.end() and @released_bytes == old @released_bytes
+  claim every gap: Gap {
+    @is_open(gap) == ((old self).is_open(gap) or gap == result and width > 0)
+  }
+
+  gap = @gaps.open(@position(), width)
+  @buffer.append_zeros(width)
+  gap
+}
+
+// Whether the gap is one of this writer's, and is waiting to be filled.
+pub fn Writer.is_open(self, gap: Gap) -> Bool { @gaps.is_open(gap) }
+
+// Fills a gap of up to 64 bits. If the value is refused, the gap stays open.
+pub fn Writer.fill_unsigned(edit self, gap: Gap, value: u64) fails WriteError {
+  claim succeeds
+    == ((old self).can_fill(gap) and gap.width <= 64 and is_unsigned_of(value, gap.width))
+  claim if succeeds { @has_filled(old self, gap) } else { identical(self, old self) }
+
+  @fill_field(gap, unsigned_field(value, gap.width))
+}
+
+// Fills a gap of up to 64 bits in two's complement. If the value is refused, the gap stays open.
+pub fn Writer.fill_signed(edit self, gap: Gap, value: Int) fails WriteError {
+  claim succeeds
+    == ((old self).can_fill(gap) and gap.width <= 64 and is_signed_of(value, gap.width))
+  claim if succeeds { @has_filled(old self, gap) } else { identical(self, old self) }
+
+  @fill_field(gap, signed_field(value, gap.width))
+}
+
+fn Writer.fill_field(edit self, gap: Gap, field: u64) fails WriteError {
+  require gap.width <= fields.max_width
+
+  if gap.width == 0 { return }
+  @close(gap)
+  @buffer.fill(gap.position - 8 * @dropped_bytes, field, gap.width)
+}
+
+fn Writer.close(edit self, gap: Gap) fails WriteError {
+  if not @is_open(gap) { fail :gap_not_open(gap.position) }
+  @gaps.close(gap)
+}
+
+// Hands over the bytes that have been finished since the last call, up to the first open gap.
 pub fn Writer.take_bytes(edit self) -> List<u8> {
   claim result.size == @released_bytes - old @released_bytes
-  claim @released_bytes == @position() / 8
-  claim @position() == (old self).position()
+  claim @position() == (old self).position() and identical(@gaps, old @gaps)
 
-  end = @position() / 8
+  // It stops only at a byte that isn't complete, or that an open gap begins in.
+  claim @released_bytes == @position() / 8
+    or any gap: Gap { @is_open(gap) and gap.position / 8 == @released_bytes }
+
+  end = (@gaps.first()?.position else @position()) / 8
   finished = copy @buffer.whole_bytes()[@released_bytes - @dropped_bytes..end - @dropped_bytes]
   @released_bytes = end
   if @buffer.drop_if_cheap(end - @dropped_bytes) { @dropped_bytes = end }
   finished
 }
 
-// Pads the last byte with zeros, and hands over all the bytes that haven't been taken yet.
-pub fn Writer.finish(edit self) -> List<u8> {
-  claim result.size == @released_bytes - old @released_bytes
-  claim 8 * @released_bytes == @position()
-  claim 0 <= @position() - (old self).position() < 8
+// Pads the last byte with zeros, and hands over all the bytes that haven't been taken yet. It fails
+// if a gap is open. Anything that's written afterward goes on from the next byte.
+pub fn Writer.finish(edit self) -> List<u8> fails WriteError {
+  claim fails == any gap: Gap { (old self).is_open(gap) }
+  claim if fails { identical(self, old self) }
+  claim if succeeds {
+    result.size == @released_bytes - old @released_bytes
+      and 8 * @released_bytes == @position()
+      and 0 <= @position() - (old self).position() < 8
+  }
 
+  @check_all_filled()
   @align()
   @take_bytes()
+}
+
+fn Writer.check_all_filled(self) fails WriteError {
+  if @gaps.first() is some(gap) { fail :unfilled_gap(gap.position) }
 }
 
 inline fn unsigned_field(value: u64, width: Int) -> u64 fails WriteError {
@@ -107,8 +181,20 @@ inline fn signed_field(value: Int, width: Int) -> u64 fails WriteError {
   fields.from_signed(value, width)
 }
 
-// Whether this writer is some bits longer than the earlier one, and has released nothing more.
+// Whether this writer is some bits longer than the earlier one, with the same gaps and released
+// bytes.
 pub spec fn Writer.has_appended(self, earlier: Writer, count: Int) -> Bool {
   8 * @dropped_bytes + @buffer.size == 8 * earlier.dropped_bytes + earlier.buffer.size + count
     and @released_bytes == earlier.released_bytes
+    and identical(@gaps, earlier.gaps)
+}
+
+pub spec fn Writer.can_fill(self, gap: Gap) -> Bool { gap.width == 0 or @is_open(gap) }
+
+// Whether this writer has the earlier one's length and released bytes, and all its open gaps but
+// one.
+pub spec fn Writer.has_filled(self, earlier: Writer, filled: Gap) -> Bool {
+  @position() == earlier.position()
+    and @released_bytes == earlier.released_bytes
+    and every gap: Gap { @is_open(gap) == (earlier.is_open(gap) and gap != filled) }
 }

@@ -1,0 +1,93 @@
+// Keeps track of which of a writer's gaps are still open. Each call takes constant time, amortized,
+// whatever the sequence in which the gaps are filled.
+
+// Some bits that a writer has reserved. Use it only with that writer, since nothing else tells it
+// from another writer's gap with the same place and history.
+pub type Gap { serial: Size, pub readonly position: Size, pub readonly width: Size }
+
+// Returns the position just after the gap, which is where a length that it holds usually counts
+// from.
+pub fn Gap.end(self) -> Int { @position + @width }
+
+type Slot { position: Size, width: Size, is_open: Bool } where width > 0
+
+// There's a slot for each gap from the earliest open one on, so a gap's serial number finds its
+// slot.
+pub type Gaps { slots: Deque<Slot>, first_serial: Size }
+  claim @slots.size == 0 or @slots[0].is_open
+  claim every i in 0..@slots.size {
+    every j in 0..i { @slots[j].position <= @slots[i].position }
+  }
+
+pub fn Gaps.new() -> Gaps {
+  claim every gap: Gap { not result.is_open(gap) }
+
+  Gaps { slots: Deque(), first_serial: 0 }
+}
+
+pub fn Gaps.is_open(self, gap: Gap) -> Bool {
+  @slots.get(gap.serial - @first_serial) is some(slot)
+    and slot.is_open
+    and slot.position == gap.position
+    and slot.width == gap.width
+}
+
+// Returns the earliest open gap.
+pub fn Gaps.first(self) -> Gap? {
+  claim if result is some(first) { @is_open(first) }
+  claim every gap: Gap {
+    if @is_open(gap) { result is some(first) and first.position <= gap.position }
+  }
+
+  slot = try @slots.first()
+  Gap { serial: @first_serial, position: slot.position, width: slot.width }
+}
+
+// A gap of no bits overlaps no byte and has nothing to wait for, so it's never open.
+pub fn Gaps.open(edit self, position: Size, width: Size) -> Gap {
+  proved require @are_before(position)
+  claim result.position == position and result.width == width
+  claim every gap: Gap {
+    @is_open(gap) == ((old self).is_open(gap) or gap == result and width > 0)
+  }
+
+  claim @are_before(position + width)
+
+  gap = Gap { serial: @first_serial + @slots.size, position, width }
+  if width > 0 { @slots.push_back(Slot { position, width, is_open: true }) }
+  gap
+}
+
+pub fn Gaps.close(edit self, closed: Gap) {
+  require @is_open(closed)
+  claim every gap: Gap { @is_open(gap) == ((old self).is_open(gap) and gap != closed) }
+  claim every position: Int {
+    if (old self).are_before(position) { @are_before(position) }
+  }
+
+  @slots[closed.serial - @first_serial].is_open = false
+  spec marked = @slots.items()
+  while @slots.first() is some(slot) and not slot.is_open {
+    spec dropped = @first_serial - old @first_serial
+
+    invariant 0 <= dropped <= marked.size and @slots.items() == marked[dropped..]
+    invariant every i in 0..dropped { not marked[i].is_open }
+
+    @slots.pop_front()
+    @first_serial += 1
+  }
+
+  spec earlier = (old @slots).items()
+  spec count = @first_serial - old @first_serial
+  prove @slots.size + count == earlier.size
+  prove every i in 0..@slots.size { @slots[i] == marked[i + count] }
+  prove every i in 0..@slots.size {
+    @slots[i].position == earlier[i + count].position
+      and @slots[i].width == earlier[i + count].width
+  }
+}
+
+// Whether every gap that has a slot ends at or before this position.
+pub spec fn Gaps.are_before(self, position: Int) -> Bool {
+  every i in 0..@slots.size { @slots[i].position + @slots[i].width <= position }
+}

@@ -1,0 +1,107 @@
+import bitio { Order, Writer }
+import ./plain
+
+test "an open gap holds back its own first byte and the later ones, but no earlier one" {
+  var writer = Writer.new(:msb_first)
+  writer.write_unsigned(0x123, 12)
+  gap = writer.reserve(8)
+  writer.write_unsigned(0x678, 12)
+  expect writer.take_bytes() == [0x12]
+  expect writer.take_bytes() == []
+
+  writer.fill_unsigned(gap, 0x45)
+  expect writer.take_bytes() == [0x34, 0x56, 0x78]
+}
+
+test "a byte that two gaps share waits for both, whichever is filled first" {
+  var writer = Writer.new(:msb_first)
+  gaps = [writer.reserve(12), writer.reserve(12)]
+  values = [0x123, 0x456]
+  first = each(0, 1)
+
+  writer.fill_unsigned(gaps[first], u64(values[first]))
+  early = writer.take_bytes()
+  expect early.size == if first == 0 { 1 } else { 0 }
+  writer.fill_unsigned(gaps[1 - first], u64(values[1 - first]))
+  expect early + writer.take_bytes() == [0x12, 0x34, 0x56]
+}
+
+test "filling a gap of each width at each alignment changes no other bit" {
+  order = each(Order.all)
+  neighbor = each(false, true)
+  value = each(-1, 0)
+  for before in 0..8 {
+    for width in 1..=64 {
+      var writer = Writer.new(order)
+      for _ in 0..before { writer.write_bit(neighbor) }
+      gap = writer.reserve(width)
+      for _ in 0..80 { writer.write_bit(neighbor) }
+      writer.fill_signed(gap, value)
+
+      bits =
+        List.filled(before, neighbor) + plain.field(value, width, order) + List.filled(80, neighbor)
+      expect writer.finish() == plain.pack(bits, order)
+    }
+  }
+}
+
+test "a value that's too wide leaves its gap open" {
+  var writer = Writer.new(:lsb_first)
+  gap = writer.reserve(8)
+  expect writer.fill_unsigned(gap, 256) fails :too_wide(9, 8)
+  expect writer.fill_signed(gap, 128) fails :too_wide(9, 8)
+  expect writer.is_open(gap) and writer.take_bytes() == []
+  writer.fill_signed(gap, -128)
+  expect not writer.is_open(gap) and writer.take_bytes() == [0x80]
+}
+
+test "a gap can't be filled twice, even after a later gap has taken its slot" {
+  var writer = Writer.new(:msb_first)
+  first = writer.reserve(8)
+  writer.fill_unsigned(first, 1)
+  second = writer.reserve(8)
+  third = writer.reserve(8)
+  writer.fill_unsigned(third, 3)
+
+  expect writer.fill_unsigned(first, 9) fails :gap_not_open(0)
+  expect writer.fill_unsigned(third, 9) fails :gap_not_open(16)
+  writer.fill_unsigned(second, 2)
+  expect writer.finish() == [1, 2, 3]
+}
+
+test "another writer's gap can't overwrite a field" {
+  var writer = Writer.new(:msb_first), other = Writer.new(:msb_first)
+  writer.write_unsigned(0, 8)
+  _ = writer.reserve(8)
+  expect writer.fill_unsigned(other.reserve(8), 1) fails :gap_not_open(0)
+}
+
+test "finishing with an open gap is refused, and adds no padding" {
+  var writer = Writer.new(:msb_first)
+  writer.write_unsigned(0x1ff, 9)
+  gap = writer.reserve(2)
+  expect writer.finish() fails :unfilled_gap(9)
+  expect writer.position() == gap.end()
+  writer.fill_unsigned(gap, 1)
+  expect writer.finish() == [0xff, 0b1_01_00000]
+}
+
+test "a gap of no bits holds nothing back" {
+  var writer = Writer.new(:msb_first)
+  gap = writer.reserve(0)
+  writer.write_unsigned(7, 8)
+  expect writer.finish() == [7]
+  expect writer.fill_unsigned(gap, 1) fails :too_wide(1, 0)
+  expect writer.fill_unsigned(gap, 0) succeeds
+}
+
+test "a gap stays in its place while the bytes before it are dropped" {
+  var writer = Writer.new(:lsb_first)
+  for n in 0..1000 { writer.write_unsigned(u64(n), 16) }
+  writer.write_unsigned(0x1, 4)
+  gap = writer.reserve(8)
+  writer.write_unsigned(0x4, 4)
+  expect writer.take_bytes().size == 2000
+  writer.fill_unsigned(gap, 0x32)
+  expect writer.finish() == [0x21, 0x43]
+}

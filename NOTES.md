@@ -1,7 +1,7 @@
 # Notes
 
 ## Open questions
-- **Does a subreader align from its own start, or from its parent's?** SPEC.md doesn't say. It keeps its parent's positions, because a writer that reserves a length and then writes a padded body aligns from the start of the stream, and that has to read back.
+- **Does a subreader align from its own start, or from its parent's?** SPEC.md doesn't say. It keeps its parent's positions, because a writer that reserves a length and then writes a padded body aligns from the start of the stream, and that has to read back. `Reader.of_bits(reader.read_bits(n))` counts from its own start, for a body that was written apart and spliced in.
 - **What does it mean to splice a bit string of the other order?** Its bits keep their sequence, so the first one that a reader of the string would see is the first one written. A number inside it therefore reads back mirrored.
 
 ## Rules that must always hold

@@ -2,6 +2,7 @@
 
 pub module
 
+import ./core/bits
 import ./core/fields
 import ./core/gaps
 import ./core/reader
@@ -9,6 +10,7 @@ import ./core/writer
 
 pub type Order = fields.Order
 pub type Boundary = fields.Boundary
+pub type Bits = bits.Bits
 
 pub type Reader = reader.Reader
 pub type Mark = reader.Mark

@@ -1,10 +1,22 @@
 // A string of bits that can begin and end anywhere in some bytes.
 
-import ./fields { Order, Width }
+import ./fields { Order, Width, window_size }
 
 // It borrows its bytes, so it costs nothing to make or to pass on.
 pub type Bits { bytes: [u8], offset: Int, pub readonly size: Int, pub readonly order: Order }
   where 0 <= offset and 0 <= size and offset + size <= 8 * bytes.size
+
+// Shows the bits in the sequence that they're read, as in 01101.
+Bits is Shown {
+  fn text(self) -> Text {
+    var digits = ""
+    for position in 0..@size {
+      digits.push(if @field(position, 1) == 1 { '1' } else { '0' })
+    }
+
+    digits
+  }
+}
 
 // Returns all the bits of some bytes.
 pub fn Bits.new(bytes: [u8], order: Order) -> Bits {
@@ -13,8 +25,75 @@ pub fn Bits.new(bytes: [u8], order: Order) -> Bits {
   Bits { bytes, offset: 0, size: 8 * bytes.size, order }
 }
 
+// Returns the bits from start up to end, or none if that isn't a range within these.
+pub fn Bits.slice(self, start: Int, end: Int) -> Bits? {
+  claim (result is not none) == (0 <= start <= end <= @size)
+  claim if result is some(part) { part.size == end - start and part.order == @order }
+
+  if not 0 <= start <= end <= @size { return none }
+  @part(start, end - start)
+}
+
+// Copies the bits to bytes of their own, and pads the last one with zeros.
+pub fn Bits.to_bytes(self) -> List<u8> {
+  claim result.size == @size.ceil_div(8)
+
+  var bytes = List.filled(@size / 8 + window_size, u8(0))
+  @copy_to(edit bytes, 0, @order)
+  bytes.truncate(@size.ceil_div(8))
+  bytes
+}
+
+internal inline fn Bits.part(self, start: Int, size: Int) -> Bits {
+  require 0 <= start, 0 <= size, start + size <= @size
+
+  Bits { bytes: @bytes, offset: @offset + start, size, order: @order }
+}
+
 internal inline fn Bits.field(self, position: Int, width: Width) -> u64 {
   require 0 <= position, position + width <= @size
 
   fields.load(@bytes, @offset + position, width, @order)
+}
+
+// Returns a field that has the same sequence of bits when it's written in the given order.
+inline fn Bits.field_for(self, position: Int, width: Width, order: Order) -> u64 {
+  require 0 <= position, position + width <= @size
+
+  field = @field(position, width)
+  if order == @order { field } else { field.reverse_bits().rotate_left(width & 63) }
+}
+
+// Writes these bits over some that are zero, and leaves those around them alone.
+internal fn Bits.copy_to(self, edit target: [u8], position: Int, order: Order) {
+  require 0 <= position, ((position + @size) >> 3) + window_size <= target.size
+
+  // A first field brings the target to a whole byte, so that the middle needs only plain stores.
+  head = min(fields.padding(position, 8), @size)
+  fields.store(edit target, position, @field_for(0, head, order), head, order)
+
+  word_count = (@size - head) / 64
+  first = (position + head) >> 3
+  @part(head, 64 * word_count).copy_words(edit target[first..first + 8 * word_count], order)
+
+  done = head + 64 * word_count
+  tail = @size - done
+  fields.store(edit target, position + done, @field_for(done, tail, order), tail, order)
+}
+
+fn Bits.copy_words(self, edit target: [u8], order: Order) {
+  require @size == 8 * target.size, target.size % 8 == 0
+
+  if order == @order and @offset % 8 == 0 {
+    target.copy_from(@bytes[@offset / 8..@offset / 8 + target.size])
+    return
+  }
+
+  for index in 0..target.size / 8 {
+    word = @field_for(64 * index, 64, order)
+    match order {
+      :msb_first => target.store_be64(8 * index, word)
+      :lsb_first => target.store_le64(8 * index, word)
+    }
+  }
 }

@@ -2,6 +2,7 @@
 
 import hint
 
+import ./bits { Bits }
 import ./fields { Order, Width, window_size }
 
 // The most bytes that are zeroed ahead of need, so that they're still in the cache when they're
@@ -41,6 +42,19 @@ pub fn Buffer.fill(edit self, position: Int, value: u64, width: Width) {
   require 0 <= position, position + width <= @size
 
   fields.store(edit @bytes, position, value, width, @order)
+}
+
+// Writes a bit string over bits that are still zero.
+pub fn Buffer.fill_bits(edit self, position: Int, bits: Bits) {
+  require 0 <= position, position + bits.size <= @size
+
+  bits.copy_to(edit @bytes, position, @order)
+}
+
+pub fn Buffer.bits_from(self, position: Int) -> Bits {
+  require 0 <= position <= @size
+
+  Bits.new(@bytes, @order).part(position, @size - position)
 }
 
 // Returns the bytes that all eight bits have been written to.

@@ -35,9 +35,17 @@ pub type Mark { pub readonly position: Int }
 pub fn Reader.new(bytes: [u8], order: Order) -> Reader {
   claim result.position == 0 and result.remaining() == 8 * bytes.size
 
-  input = Bits.new(bytes, order)
+  Reader.of_bits(Bits.new(bytes, order))
+}
+
+// Returns a reader whose positions, and so its alignment, count from the first of these bits.
+pub fn Reader.of_bits(input: Bits) -> Reader {
+  claim result.position == 0 and result.remaining() == input.size
+
   Reader { input, start: 0, position: 0, end: input.size }
 }
+
+pub fn Reader.order(self) -> Order { @input.order }
 
 // Returns how many bits are left to read.
 pub fn Reader.remaining(self) -> Int { @end - @position }
@@ -84,6 +92,16 @@ pub inline fn Reader.read_bit(edit self) -> Bool fails ReadError {
   claim @has_advanced(old self, if succeeds { 1 } else { 0 })
 
   @read_unsigned(1) == 1
+}
+
+// Reads any number of bits, without copying them.
+pub inline fn Reader.read_bits(edit self, count: Int) -> Bits fails ReadError {
+  claim succeeds == (0 <= count <= (old self).remaining())
+  claim @has_advanced(old self, if succeeds { count } else { 0 })
+  claim if succeeds { result.size == count }
+
+  @skip(count)
+  @input.part(@position - count, count)
 }
 
 // Moves past any number of bits.

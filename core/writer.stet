@@ -1,12 +1,14 @@
 // Writes fields, and hands over the bytes that are finished. A call that fails changes nothing.
 
+import ./bits { Bits }
 import ./buffer { Buffer }
 import ./fields { Boundary, Order, is_signed_of, is_unsigned_of }
 import ./gaps { Gap, Gaps }
 
 pub type WriteError =
   | too_wide(needed: Int, width: Int)
-  | bad_width(Int)  // A number has from 0 to 64 bits.
+  | bad_width(Int)                     // A number has from 0 to 64 bits.
+  | wrong_size(size: Int, width: Int)  // A bit string has to fill its gap exactly.
   | gap_not_open(position: Int)
   | unfilled_gap(position: Int)
 
@@ -16,6 +18,8 @@ WriteError is Shown {
       :too_wide(needed, width) =>
         "the value needs {needed.with_noun("bit", "bits")}, but its field has {width}"
       :bad_width(width) => "a number has from 0 to 64 bits, and not {width}"
+      :wrong_size(size, width) =>
+        "a string of {size.with_noun("bit", "bits")} can't fill a gap of {width}"
       :gap_not_open(position) =>
         "the gap at bit {position} is already filled, or is another writer's"
       :unfilled_gap(position) => "the gap at bit {position} hasn't been filled"
@@ -46,6 +50,8 @@ pub fn Writer.new(order: Order) -> Writer {
   Writer { buffer: Buffer.new(order), gaps: Gaps.new(), released_bytes: 0, dropped_bytes: 0 }
 }
 
+pub fn Writer.order(self) -> Order { @buffer.order }
+
 // Returns how many bits have been written, including those that have been handed over.
 pub fn Writer.position(self) -> Int { 8 * @dropped_bytes + @buffer.size }
 
@@ -71,6 +77,22 @@ pub inline fn Writer.write_bit(edit self, bit: Bool) {
   claim @has_appended(old self, 1)
 
   @buffer.append(u64(bit), 1)
+}
+
+// Splices in a bit string. Its bits keep their sequence, even if its order isn't this writer's.
+pub fn Writer.write_bits(edit self, bits: Bits) {
+  claim @has_appended(old self, bits.size)
+
+  start = @buffer.size
+  @buffer.append_zeros(bits.size)
+  @buffer.fill_bits(start, bits)
+}
+
+// Appends each byte as a field of eight bits, at any alignment.
+pub fn Writer.write_bytes(edit self, bytes: [u8]) {
+  claim @has_appended(old self, 8 * bytes.size)
+
+  @write_bits(Bits.new(bytes, @order()))
 }
 
 // Appends zeros up to the next multiple of the boundary, unless it's at one.
@@ -116,6 +138,17 @@ pub fn Writer.fill_signed(edit self, gap: Gap, value: Int) fails WriteError {
   @fill_field(gap, signed_field(value, gap.width))
 }
 
+// Fills a gap of any width with a bit string of just that size.
+pub fn Writer.fill_bits(edit self, gap: Gap, bits: Bits) fails WriteError {
+  claim succeeds == ((old self).can_fill(gap) and bits.size == gap.width)
+  claim if succeeds { @has_filled(old self, gap) } else { identical(self, old self) }
+
+  if bits.size != gap.width { fail :wrong_size(bits.size, gap.width) }
+  if gap.width == 0 { return }
+  @close(gap)
+  @buffer.fill_bits(gap.position - 8 * @dropped_bytes, bits)
+}
+
 fn Writer.fill_field(edit self, gap: Gap, field: u64) fails WriteError {
   require gap.width <= fields.max_width
 
@@ -159,6 +192,16 @@ pub fn Writer.finish(edit self) -> List<u8> fails WriteError {
   @check_all_filled()
   @align()
   @take_bytes()
+}
+
+// Returns the bits that haven't been handed over, with no padding, to read or to splice into
+// another writer. It fails if a gap is open.
+pub fn Writer.pending_bits(self) -> Bits fails WriteError {
+  claim fails == any gap: Gap { @is_open(gap) }
+  claim if succeeds { result.size == @position() - 8 * @released_bytes }
+
+  @check_all_filled()
+  @buffer.bits_from(8 * (@released_bytes - @dropped_bytes))
 }
 
 fn Writer.check_all_filled(self) fails WriteError {

@@ -1,0 +1,247 @@
+// Runs generated lists of calls on the package and on a plain model of SPEC.md, and compares them
+// after each call.
+
+import bitio { Bits, Gap, Mark, Order, Reader, Writer }
+import ./plain
+
+// These go one beyond each end of the widths that a number can have.
+type AnyWidth = Int where -1 <= it <= 65
+type Count = Int where 0 <= it <= 150
+type Boundary = Int where 1 <= it <= 40
+
+// A shift makes values of every size likely. A pick chooses one of the gaps so far, open or not.
+type Shift = Int where 0 <= it < 64
+
+type WriteStep =
+  | unsigned(value: u64, shift: Shift, width: AnyWidth)
+  | signed(value: Int, shift: Shift, width: AnyWidth)
+  | splice(start: Count, size: Count, order: Order)
+  | align(Boundary)
+  | reserve(Count)
+  | fill_unsigned(pick: u8, value: u64, shift: Shift)
+  | fill_signed(pick: u8, value: Int, shift: Shift)
+  | fill_bits(pick: u8, start: Count, order: Order)
+  | take_bytes
+  | finish
+
+// The bits of an unfilled gap are none.
+type PlainWriter { order: Order, bits: List<Bool?> = [], taken: Int = 0 }
+
+fn PlainWriter.append(edit self, bits: [Bool]) {
+  for bit in bits { @bits.push(bit) }
+}
+
+fn PlainWriter.align(edit self, boundary: Int) {
+  while @bits.size % boundary != 0 { @bits.push(false) }
+}
+
+fn PlainWriter.fill(edit self, start: Int, bits: [Bool]) -> Bool {
+  if @bits[start..start + bits.size].any(bit => bit is not none) { return false }
+  for i, bit in bits { @bits[start + i] = bit }
+  true
+}
+
+fn PlainWriter.take_bytes(edit self) -> List<u8> {
+  var bytes = List<u8>()
+  while @taken + 8 <= @bits.size {
+    known = @bits[@taken..@taken + 8].filter_map(bit => bit)
+    if known.size < 8 { break }
+    bytes.append(plain.pack(known, @order))
+    @taken += 8
+  }
+
+  bytes
+}
+
+// Returns a number's field, or none if the field wouldn't read back as that number.
+fn plain_number(value: i128, width: Int, is_signed: Bool, order: Order) -> List<Bool>? {
+  if not 0 <= width <= 64 { return none }
+  bits = plain.field(value, width, order)
+  read_back = if is_signed { plain.signed(bits, order) } else { plain.unsigned(bits, order) }
+  if read_back == value { bits } else { none }
+}
+
+const source: List<u8> = plain.noise(40)
+
+fn source_bits(start: Int, size: Int, order: Order) -> Bits {
+  Bits.new(source, order).slice(start, start + size) else panic("the source holds any two Counts")
+}
+
+fn plain_source_bits(start: Int, size: Int, order: Order) -> List<Bool> {
+  copy plain.unpack(source, order)[start..start + size]
+}
+
+test "a writer agrees with a plain list of bits" (order: Order, steps: List<WriteStep>) {
+  var writer = Writer.new(order), model = PlainWriter { order }, gaps = List<Gap>()
+  for step in steps {
+    match step {
+      :unsigned(value, shift, width) => {
+        if plain_number(value >> shift, width, false, order) is some(bits) {
+          writer.write_unsigned(value >> shift, width)
+          model.append(bits)
+        } else {
+          expect writer.write_unsigned(value >> shift, width) fails _
+        }
+      }
+      :signed(value, shift, width) => {
+        if plain_number(value >> shift, width, true, order) is some(bits) {
+          writer.write_signed(value >> shift, width)
+          model.append(bits)
+        } else {
+          expect writer.write_signed(value >> shift, width) fails _
+        }
+      }
+      :splice(start, size, source_order) => {
+        writer.write_bits(source_bits(start, size, source_order))
+        model.append(plain_source_bits(start, size, source_order))
+      }
+      :align(boundary) => {
+        writer.align(boundary)
+        model.align(boundary)
+      }
+      :reserve(width) => {
+        gap = writer.reserve(width)
+        expect gap.position == model.bits.size and gap.width == width
+        gaps.push(gap)
+        model.bits.grow_by(width, none)
+      }
+      :fill_unsigned(pick, value, shift) => if picked(gaps, pick) is some(gap) {
+        field = plain_number(value >> shift, gap.width, false, order)
+        if field is some(bits) and model.fill(gap.position, bits) {
+          writer.fill_unsigned(gap, value >> shift)
+        } else {
+          expect writer.fill_unsigned(gap, value >> shift) fails _
+        }
+      }
+      :fill_signed(pick, value, shift) => if picked(gaps, pick) is some(gap) {
+        field = plain_number(value >> shift, gap.width, true, order)
+        if field is some(bits) and model.fill(gap.position, bits) {
+          writer.fill_signed(gap, value >> shift)
+        } else {
+          expect writer.fill_signed(gap, value >> shift) fails _
+        }
+      }
+      :fill_bits(pick, start, source_order) => if picked(gaps, pick) is some(gap) {
+        bits = source_bits(start, gap.width, source_order)
+        if model.fill(gap.position, plain_source_bits(start, gap.width, source_order)) {
+          writer.fill_bits(gap, bits)
+        } else {
+          expect writer.fill_bits(gap, bits) fails :gap_not_open(_)
+        }
+      }
+      :take_bytes => { expect writer.take_bytes() == model.take_bytes() }
+      :finish => if model.bits.find_where(bit => bit is none) is some(unfilled) {
+        expect writer.finish() fails :unfilled_gap(unfilled)
+      } else {
+        model.align(8)
+        expect writer.finish() == model.take_bytes()
+      }
+    }
+
+    expect writer.position() == model.bits.size and 8 * writer.released_bytes == model.taken
+  }
+
+  // Every bit is compared in the end, including those that a gap was still holding back.
+  for gap in gaps {
+    if model.fill(gap.position, plain_source_bits(0, gap.width, order)) {
+      writer.fill_bits(gap, source_bits(0, gap.width, order))
+    }
+
+    expect writer.take_bytes() == model.take_bytes()
+  }
+
+  model.align(8)
+  expect writer.finish() == model.take_bytes()
+}
+
+fn picked<T: Copy>(items: [T], pick: u8) -> T? {
+  if items.is_empty() { none } else { items[Int(pick) % items.size] }
+}
+
+type ReadStep =
+  | unsigned(AnyWidth)
+  | signed(AnyWidth)
+  | bits(Count)
+  | skip(Int)
+  | align(Boundary)
+  | mark
+  | rewind(pick: u8)
+  | enter_subreader(Count)
+  | leave_subreader
+
+type PlainReader { start: Int, position: Int, end: Int }
+
+// Returns the next bits, or none if there aren't that many.
+fn PlainReader.next(edit self, input: [Bool], count: Int) -> List<Bool>? {
+  if not 0 <= count <= @end - @position { return none }
+  @position += count
+  copy input[@position - count..@position]
+}
+
+test "a reader agrees with a plain list of bits" (
+  order: Order,
+  size: Count,
+  steps: List<ReadStep>,
+) {
+  bytes = plain.noise(size)
+  input = plain.unpack(bytes, order)
+  var reader = Reader.new(bytes, order)
+  var model = PlainReader { start: 0, position: 0, end: input.size }
+  var parents = List<(Reader, PlainReader)>(), marks = List<(Mark, Int)>()
+  for step in steps {
+    match step {
+      :unsigned(width) => if width <= 64 and model.next(input, width) is some(bits) {
+        expect reader.read_unsigned(width) == plain.unsigned(bits, order)
+      } else {
+        expect reader.read_unsigned(width) fails _
+      }
+      :signed(width) => if width <= 64 and model.next(input, width) is some(bits) {
+        expect reader.read_signed(width) == plain.signed(bits, order)
+      } else {
+        expect reader.read_signed(width) fails _
+      }
+      :bits(count) => if model.next(input, count) is some(bits) {
+        expect reader.read_bits(count).to_bytes() == plain.pack(bits, order)
+      } else {
+        expect reader.read_bits(count) fails :too_short(_, _)
+      }
+      :skip(count) => if model.next(input, count) is not none {
+        reader.skip(count)
+      } else {
+        expect reader.skip(count) fails _
+      }
+      :align(boundary) => {
+        var count = 0
+        while (model.position + count) % boundary != 0 { count += 1 }
+        if model.next(input, count) is not none {
+          reader.align(boundary)
+        } else {
+          expect reader.align(boundary) fails :too_short(_, _)
+        }
+      }
+      :mark => marks.push((reader.mark(), model.position))
+      :rewind(pick) => if picked(marks, pick) is some((mark, position)) {
+        if model.start <= position <= model.end {
+          reader.rewind(mark)
+          model.position = position
+        } else {
+          expect reader.rewind(mark) fails :mark_out_of_range(position)
+        }
+      }
+      :enter_subreader(count) => {
+        start = model.position
+        if model.next(input, count) is not none {
+          child = reader.subreader(count)
+          parents.push((reader, model))
+          reader = child
+          model = PlainReader { start, position: start, end: start + count }
+        } else {
+          expect reader.subreader(count) fails :too_short(_, _)
+        }
+      }
+      :leave_subreader => if parents.pop() is some(parent) { (reader, model) = parent }
+    }
+
+    expect reader.position == model.position and reader.remaining() == model.end - model.position
+  }
+}

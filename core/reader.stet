@@ -8,7 +8,7 @@ import ./fields { Boundary, Order }
 
 pub type ReadError =
   | too_short(wanted: Int, remaining: Int)
-  | bad_width(Int)  // A number has from 0 to 64 bits.
+  | bad_width(Int)  // For a number of over 64 bits, use the module `wide`.
   | negative_count(Int)
   | mark_out_of_range(position: Int)
 
@@ -17,7 +17,7 @@ ReadError is Shown {
     match self {
       :too_short(wanted, remaining) =>
         "wanted {wanted.with_noun("bit", "bits")}, with {remaining} left"
-      :bad_width(width) => "a number has from 0 to 64 bits, and not {width}"
+      :bad_width(width) => "this call takes a width from 0 to 64, and not {width}"
       :negative_count(count) => "can't read a count of {count}, which is negative"
       :mark_out_of_range(position) => "the mark at bit {position} is outside this reader's limits"
     }

@@ -7,7 +7,7 @@ import ./gaps { Gap, Gaps }
 
 pub type WriteError =
   | too_wide(needed: Int, width: Int)
-  | bad_width(Int)                     // A number has from 0 to 64 bits.
+  | bad_width(Int)                     // For a number of over 64 bits, use the module `wide`.
   | wrong_size(size: Int, width: Int)  // A bit string has to fill its gap exactly.
   | gap_not_open(position: Int)
   | unfilled_gap(position: Int)
@@ -17,7 +17,7 @@ WriteError is Shown {
     match self {
       :too_wide(needed, width) =>
         "the value needs {needed.with_noun("bit", "bits")}, but its field has {width}"
-      :bad_width(width) => "a number has from 0 to 64 bits, and not {width}"
+      :bad_width(width) => "this call takes a width from 0 to 64, and not {width}"
       :wrong_size(size, width) =>
         "a string of {size.with_noun("bit", "bits")} can't fill a gap of {width}"
       :gap_not_open(position) =>

@@ -1,0 +1,29 @@
+test "a stream whose bytes are taken needs only a small buffer" {
+  var writer = Writer.new(:lsb_first), previous = writer.reserve(19)
+  for n in 0..20_000 {
+    // A gap is open at every moment, so the buffer is never empty.
+    gap = writer.reserve(19)
+    writer.fill_unsigned(previous, u64(n))
+    previous = gap
+    _ = writer.take_bytes()
+    expect writer.buffer.size < 8 * 10_000
+  }
+}
+
+// No test could write this much, so it starts after a terabyte.
+test "gaps and alignment work far into a stream" {
+  sent = 1 << 40
+  var writer = Writer {
+    buffer: Buffer.new(:msb_first),
+    gaps: Gaps.new(),
+    released_bytes: sent,
+    dropped_bytes: sent,
+  }
+
+  writer.write_unsigned(0xa, 4)
+  gap = writer.reserve(8)
+  writer.align(24)
+  expect gap.position == 8 * sent + 4 and writer.take_bytes() == []
+  writer.fill_unsigned(gap, 0xbc)
+  expect writer.take_bytes() == [0xab, 0xc0]
+}

@@ -1,0 +1,15 @@
+import bitio { ReadError, WriteError }
+
+test "each failure says what went wrong" {
+  expect "{ReadError.too_short(1, 0)}" == "wanted 1 bit, with 0 left"
+  expect "{ReadError.bad_width(65)}" == "this call takes a width from 0 to 64, and not 65"
+  expect "{ReadError.negative_count(-2)}" == "can't read a count of -2, which is negative"
+  expect "{ReadError.mark_out_of_range(3)}" == "the mark at bit 3 is outside this reader's limits"
+
+  expect "{WriteError.too_wide(9, 8)}" == "the value needs 9 bits, but its field has 8"
+  expect "{WriteError.bad_width(-1)}" == "this call takes a width from 0 to 64, and not -1"
+  expect "{WriteError.wrong_size(8, 16)}" == "a string of 8 bits can't fill a gap of 16"
+  expect "{WriteError.unfilled_gap(9)}" == "the gap at bit 9 hasn't been filled"
+  expect "{WriteError.gap_not_open(9)}"
+    == "the gap at bit 9 is already filled, or is another writer's"
+}

@@ -15,3 +15,6 @@
 
 ## Other rules
 - A gap of no bits is never open. It holds nothing back, needn't be filled, and accepts an empty value any number of times.
+- A writer can go on after `finish`, from the next whole byte.
+- `rewind` also goes forward, to a mark that was made before an earlier rewind. A reader and its subreaders accept each other's marks within their own limits.
+- A peek beyond the end fails, as a read does. It isn't padded with zeros.

@@ -45,13 +45,13 @@ pub fn Gaps.first(self) -> Gap? {
 
 // A gap of no bits overlaps no byte and has nothing to wait for, so it's never open.
 pub fn Gaps.open(edit self, position: Size, width: Size) -> Gap {
-  proved require @are_before(position)
+  require @slots.size == 0 or @slots[@slots.size - 1].position <= position
   claim result.position == position and result.width == width
   claim every gap: Gap {
     @is_open(gap) == ((old self).is_open(gap) or gap == result and width > 0)
   }
 
-  claim @are_before(position + width)
+  claim if (old self).are_before(position) { @are_before(position + width) }
 
   gap = Gap { serial: @first_serial + @slots.size, position, width }
   if width > 0 { @slots.push_back(Slot { position, width, is_open: true }) }

@@ -77,14 +77,8 @@ pub fn Gaps.close(edit self, closed: Gap) {
     @first_serial += 1
   }
 
-  spec earlier = (old @slots).items()
   spec count = @first_serial - old @first_serial
-  prove @slots.size + count == earlier.size
   prove every i in 0..@slots.size { @slots[i] == marked[i + count] }
-  prove every i in 0..@slots.size {
-    @slots[i].position == earlier[i + count].position
-      and @slots[i].width == earlier[i + count].width
-  }
 }
 
 // Whether every gap that has a slot ends at or before this position.

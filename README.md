@@ -71,4 +71,4 @@ The proofs are about positions, limits and refusals. The values of the bits are 
 
 ## Speed
 
-Build bench/main.stet with `stet build bench/main.stet -o tmp/bench`, and run that. On one x86-64 core, with 50 million fields of random widths, a write or a read takes about 3 to 4 ns. Reserving a gap, filling it and taking its bytes takes about 40 ns, with five million open at once. Splicing runs at about 1 GB a second, or nearly three times that between whole bytes.
+Build bench/main.stet with `stet build bench/main.stet -o tmp/bench`, and run that. On one x86-64 core, with 50 million fields of random widths, a write or a read takes 2 to 5 ns. Reserving a gap, filling it and taking its bytes takes about 40 ns, with five million open at once. Splicing runs at over 1 GB a second, or about twice that between whole bytes.

@@ -1,7 +1,5 @@
 // A string of bits that grows at its end, and can drop whole bytes from its start.
 
-import hint
-
 import ./bits { Bits }
 import ./fields { Order, Width, window_size }
 
@@ -33,7 +31,6 @@ pub inline fn Buffer.append_zeros(edit self, count: Size) {
 fn grow(edit bytes: List<u8>, needed: Int) {
   claim bytes.size >= needed
 
-  hint.no_inline()
   bytes.grow_to(needed + min(needed, max_spare_bytes), 0)
 }
 

@@ -3,8 +3,6 @@
 // A field of up to 64 bits touches at most nine bytes. The code always works on all nine, so it has
 // no branch on a field's width or alignment, which a processor often can't predict.
 
-import hint
-
 // With msb_first, each byte is filled from its highest bit down, and a field begins with its
 // highest bit, as in JPEG. With lsb_first, both begin with their lowest bit, as in DEFLATE.
 pub type Order = msb_first | lsb_first
@@ -45,7 +43,6 @@ pub inline fn load(bytes: [u8], position: Int, width: Width, order: Order) -> u6
 fn load_near_end(rest: [u8], shift: Shift, width: Width, order: Order) -> u64 {
   require rest.size < window_size
 
-  hint.no_inline()
   var window = [u8(0); window_size]
   window[..rest.size].copy_from(rest)
   load_window(window, shift, width, order)

@@ -72,3 +72,60 @@ test "a field of no bits holds only zero" {
   expect wide.read_signed(edit reader, 0).is_zero()
   expect wide.read_signed(edit reader, -1) fails :negative_count(-1)
 }
+
+test "a gap takes the ends of its range, and stays open when it refuses the next values" {
+  order = each(Order.all)
+  width = each(1, 7, 8, 64, 65, 128, 1001)
+  needed = width + 1
+  too_large = power_of_two(width).magnitude
+  largest = power_of_two(width).sub_int(1).magnitude
+  highest = power_of_two(width - 1).sub_int(1)
+  lowest = power_of_two(width - 1).neg()
+
+  var writer = Writer.new(order)
+  writer.write_unsigned(0, 3)
+  gaps = [writer.reserve(width), writer.reserve(width), writer.reserve(width)]
+  for gap in gaps {
+    expect wide.fill_unsigned(edit writer, gap, too_large) fails :too_wide(needed, width)
+    expect wide.fill_signed(edit writer, gap, highest.add_int(1)) fails :too_wide(needed, width)
+    expect wide.fill_signed(edit writer, gap, lowest.sub_int(1)) fails :too_wide(needed, width)
+    expect writer.is_open(gap)
+  }
+
+  wide.fill_unsigned(edit writer, gaps[0], largest)
+  wide.fill_signed(edit writer, gaps[1], highest)
+  wide.fill_signed(edit writer, gaps[2], lowest)
+  expect wide.fill_unsigned(edit writer, gaps[0], largest) fails :gap_not_open(3)
+  expect wide.fill_signed(edit writer, gaps[0], lowest) fails :gap_not_open(3)
+
+  var reader = Reader.of_bits(writer.pending_bits())
+  expect reader.read_unsigned(3) == 0
+  expect wide.read_unsigned(edit reader, width) == largest
+  expect wide.read_signed(edit reader, width) == highest
+  expect wide.read_signed(edit reader, width) == lowest
+}
+
+test "a narrow gap accepts just the big numbers that it would accept as small ones" {
+  order = each(Order.all)
+  width = each(0..10)
+  is_signed = each(false, true)
+  for value in (if is_signed { -520 } else { 0 })..520 {
+    var small = Writer.new(order), large = Writer.new(order)
+    (small_gap, large_gap) = (small.reserve(width), large.reserve(width))
+    number = Integer.from_int(value)
+    var refusals = List<Text>()
+    if is_signed {
+      small.fill_signed(small_gap, value) catch e { refusals.push("{e}") }
+      wide.fill_signed(edit large, large_gap, number) catch e { refusals.push("{e}") }
+    } else {
+      small.fill_unsigned(small_gap, u64(value)) catch e { refusals.push("{e}") }
+      wide.fill_unsigned(edit large, large_gap, number.magnitude) catch e { refusals.push("{e}") }
+    }
+
+    if refusals.is_empty() {
+      expect large.finish() == small.finish()
+    } else {
+      expect refusals == [refusals[0], refusals[0]]
+    }
+  }
+}

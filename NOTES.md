@@ -3,6 +3,7 @@
 ## Open questions
 - **Does a subreader align from its own start, or from its parent's?** SPEC.md doesn't say. It keeps its parent's positions, because a writer that reserves a length and then writes a padded body aligns from the start of the stream, and that has to read back. `Reader.of_bits(reader.read_bits(n))` counts from its own start, for a body that was written apart and spliced in.
 - **What does it mean to splice a bit string of the other order?** Its bits keep their sequence, so the first one that a reader of the string would see is the first one written. A number inside it therefore reads back mirrored.
+- **Should another writer's gap of no bits be refused?** It's accepted, and changes nothing. A writer keeps no record of such a gap, so it can't tell its own from another's. Refusing it would take an identity for each writer, or a record of every empty gap for as long as the stream lasts.
 
 ## Rules that must always hold
 1. A field reads back exactly as it was written, at any alignment and in either bit order.
@@ -14,7 +15,7 @@
 7. A subreader never sees a bit outside its limits.
 
 ## Other rules
-- A gap of no bits is never open. It holds nothing back, needn't be filled, and accepts an empty value any number of times.
+- A gap of no bits is never open. It holds nothing back, needn't be filled, and accepts an empty value any number of times, from any writer.
 - A writer can go on after `finish`, from the next whole byte.
 - `rewind` also goes forward, to a mark that was made before an earlier rewind. A reader and its subreaders accept each other's marks within their own limits.
 - A peek beyond the end fails, as a read does. It isn't padded with zeros.

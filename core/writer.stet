@@ -235,8 +235,9 @@ pub spec fn Writer.has_appended(self, earlier: Writer, count: Int) -> Bool {
 pub spec fn Writer.can_fill(self, gap: Gap) -> Bool { gap.width == 0 or @is_open(gap) }
 
 // Whether this writer has the earlier one's length and released bytes, and all its open gaps but
-// one.
+// one. A gap of no bits may be any writer's, so filling one has to change nothing at all.
 pub spec fn Writer.has_filled(self, earlier: Writer, filled: Gap) -> Bool {
+  if filled.width == 0 { return identical(self, earlier) }
   @position() == earlier.position()
     and @released_bytes == earlier.released_bytes
     and every gap: Gap { @is_open(gap) == (earlier.is_open(gap) and gap != filled) }

@@ -1,4 +1,4 @@
-import bitio { Order, Writer }
+import bitio { Bits, Order, Writer }
 import ./plain
 
 test "an open gap holds back its own first byte and the later ones, but no earlier one" {
@@ -74,6 +74,44 @@ test "another writer's gap can't overwrite a field" {
   writer.write_unsigned(0, 8)
   _ = writer.reserve(8)
   expect writer.fill_unsigned(other.reserve(8), 1) fails :gap_not_open(0)
+}
+
+test "another writer's gap is refused if only its width or its history differs" {
+  var writer = Writer.new(:msb_first), wider = Writer.new(:msb_first)
+  var busier = Writer.new(:msb_first)
+  writer.write_unsigned(0, 8)
+  own = writer.reserve(8)
+  wider.write_unsigned(0, 8)
+  _ = busier.reserve(8)
+
+  expect writer.fill_unsigned(wider.reserve(9), 1) fails :gap_not_open(8)
+  expect writer.fill_unsigned(busier.reserve(8), 1) fails :gap_not_open(8)
+  expect writer.is_open(own)
+}
+
+test "another writer's gap that matches an open one exactly fills that one" {
+  var writer = Writer.new(:msb_first), other = Writer.new(:msb_first)
+  own = writer.reserve(8)
+  writer.fill_unsigned(other.reserve(8), 7)
+  expect not writer.is_open(own) and writer.finish() == [7]
+}
+
+// The other writer's gap is in a released byte, at the start of an open gap, or beyond the end.
+test "another writer's gap of no bits is accepted, and changes nothing" {
+  var writer = Writer.new(:msb_first), other = Writer.new(:msb_first)
+  writer.write_unsigned(0xab, 8)
+  own = writer.reserve(8)
+  expect writer.take_bytes() == [0xab]
+  other.write_bytes(plain.noise(each(0, 1, 100)))
+  empty = other.reserve(0)
+
+  writer.fill_unsigned(empty, 0)
+  writer.fill_signed(empty, 0)
+  writer.fill_bits(empty, Bits.new([], :msb_first))
+  expect writer.fill_unsigned(empty, 1) fails :too_wide(1, 0)
+  expect writer.position() == 16 and writer.is_open(own) and writer.take_bytes() == []
+  writer.fill_unsigned(own, 0xcd)
+  expect writer.finish() == [0xcd]
 }
 
 test "finishing with an open gap is refused, and adds no padding" {

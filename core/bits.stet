@@ -1,6 +1,8 @@
 // A string of bits that can begin and end anywhere in some bytes.
 
 import ./fields { Order, Width, window_size }
+import ./layout { is_unsigned_of, unpacked, unsigned }
+import ./words { word_bits }
 
 // It borrows its bytes, so it costs nothing to make or to pass on.
 pub type Bits { bytes: [u8], offset: Int, pub readonly size: Int, pub readonly order: Order }
@@ -21,6 +23,7 @@ Bits is Shown {
 // Returns all the bits of some bytes.
 pub fn Bits.new(bytes: [u8], order: Order) -> Bits {
   claim result.size == 8 * bytes.size and result.order == order
+  claim result.list() == unpacked(bytes, order)
 
   Bits { bytes, offset: 0, size: 8 * bytes.size, order }
 }
@@ -29,6 +32,7 @@ pub fn Bits.new(bytes: [u8], order: Order) -> Bits {
 pub fn Bits.slice(self, start: Int, end: Int) -> Bits? {
   claim (result is not none) == (0 <= start <= end <= @size)
   claim if result is some(part) { part.size == end - start and part.order == @order }
+  claim if result is some(part) { part.list() == @list()[start..end] }
 
   if not 0 <= start <= end <= @size { return none }
   @part(start, end - start)
@@ -46,12 +50,17 @@ pub fn Bits.to_bytes(self) -> List<u8> {
 
 internal inline fn Bits.part(self, start: Int, size: Int) -> Bits {
   require 0 <= start, 0 <= size, start + size <= @size
+  claim result.list() == @list()[start..start + size]
 
   Bits { bytes: @bytes, offset: @offset + start, size, order: @order }
 }
 
 internal inline fn Bits.field(self, position: Int, width: Width) -> u64 {
   require 0 <= position, position + width <= @size
+  spec field = @list()[position..position + width]
+
+  claim word_bits(result, width, @order) == field
+  claim result == unsigned(field, @order) by { words.field_holds_word(result, field, @order) }
 
   fields.load(@bytes, @offset + position, width, @order)
 }
@@ -96,4 +105,11 @@ fn Bits.copy_words(self, edit target: [u8], order: Order) {
       :lsb_first => target.store_le64(8 * index, word)
     }
   }
+}
+
+// Returns these bits in the sequence that they're read.
+pub spec fn Bits.list(self) -> [Bool] {
+  claim result.size == @size
+
+  unpacked(@bytes, @order)[@offset..@offset + @size]
 }

@@ -3,6 +3,9 @@
 // A field of up to 64 bits touches at most nine bytes. The code always works on all nine, so it has
 // no branch on a field's width or alignment, which a processor often can't predict.
 
+import ./layout { as_signed, bit_at, is_signed_of, is_unsigned_of, unpacked, unsigned }
+import ./words { window_bit, word_at, word_bit, word_bits }
+
 // With msb_first, each byte is filled from its highest bit down, and a field begins with its
 // highest bit, as in JPEG. With lsb_first, both begin with their lowest bit, as in DEFLATE.
 pub type Order = msb_first | lsb_first
@@ -30,7 +33,8 @@ fn make_masks() -> [u64; max_width + 1] {
 // Returns the unsigned field that begins at this bit of the bytes.
 pub inline fn load(bytes: [u8], position: Int, width: Width, order: Order) -> u64 {
   require 0 <= position, position + width <= 8 * bytes.size
-  tested claim result == field_at(bytes, position, width, order)
+  claim is_unsigned_of(result, width)
+  claim word_bits(result, width, order) == unpacked(bytes, order)[position..position + width]
 
   first = position >> 3
   if first + window_size > bytes.size {
@@ -42,6 +46,10 @@ pub inline fn load(bytes: [u8], position: Int, width: Width, order: Order) -> u6
 
 fn load_near_end(rest: [u8], shift: Shift, width: Width, order: Order) -> u64 {
   require rest.size < window_size
+  claim is_unsigned_of(result, width)
+  claim every i in 0..min(width, 8 * rest.size - shift) {
+    word_bit(result, width, i, order) == bit_at(rest, shift + i, order)
+  }
 
   var window = [u8(0); window_size]
   window[..rest.size].copy_from(rest)
@@ -50,15 +58,35 @@ fn load_near_end(rest: [u8], shift: Shift, width: Width, order: Order) -> u64 {
 
 inline fn load_window(window: [u8], shift: Shift, width: Width, order: Order) -> u64 {
   require window.size == window_size
-
-  last = u64(window[8])
-  word = match order {
-    :msb_first => ((window.load_be64(0) <<% shift) | (last >> (8 - shift))).rotate_left(width & 63)
-    // The ninth byte is shifted in two steps, since one shift can't be by 64.
-    :lsb_first => (window.load_le64(0) >> shift) | ((last << 1) <<% (63 - shift))
+  claim is_unsigned_of(result, width)
+  claim every i in 0..width {
+    word_bit(result, width, i, order) == bit_at(window, shift + i, order)
+  } by {
+    words.window_has_bit(window, 0, shift + i, order)
   }
 
-  word & masks[width]
+  match order {
+    :msb_first => gather(window.load_be64(0), window[8], shift, width, order)
+    :lsb_first => gather(window.load_le64(0), window[8], shift, width, order)
+  }
+}
+
+// Returns the field that lies in a word and the byte after it.
+inline fn gather(word: u64, last: u8, shift: Shift, width: Width, order: Order) -> u64 {
+  claim is_unsigned_of(result, width)
+  claim every i in 0..64 {
+    if i < width {
+      word_bit(result, width, i, order) == window_bit(word, last, shift + i, order)
+    }
+  } by bits
+
+  moved = match order {
+    :msb_first => ((word <<% shift) | (u64(last) >> (8 - shift))).rotate_left(width & 63)
+    // The ninth byte is shifted in two steps, since one shift can't be by 64.
+    :lsb_first => (word >> shift) | ((u64(last) << 1) <<% (63 - shift))
+  }
+
+  moved & masks[width]
 }
 
 // Writes a field into bits that are zero, and leaves the bits around it alone.
@@ -118,6 +146,8 @@ pub inline fn from_signed(value: Int, width: Width) -> u64 { u64.wrap(value) & m
 
 // Returns the number that a field holds in two's complement.
 pub inline fn to_signed(field: u64, width: Width) -> Int {
+  claim if is_unsigned_of(field, width) { result == as_signed(field, width) }
+
   sign_bit = masks[width] ^ (masks[width] >> 1)
   Int.wrap((field ^ sign_bit) -% sign_bit)
 }
@@ -129,31 +159,4 @@ pub inline fn padding(position: Int, boundary: Boundary) -> Size {
 
   excess = position % boundary
   if excess == 0 { 0 } else { boundary - excess }
-}
-
-// The claims are written in terms of these definitions.
-
-pub spec fn is_unsigned_of(value: Int, width: Int) -> Bool {
-  0 <= width and 0 <= value < 1 << width
-}
-
-pub spec fn is_signed_of(value: Int, width: Int) -> Bool {
-  0 <= width and -(1 << width) <= 2 * value < 1 << width
-}
-
-pub spec fn bit_at(bytes: [u8], position: Int, order: Order) -> Int {
-  require 0 <= position < 8 * bytes.size
-
-  place = if order == :msb_first { 7 - position % 8 } else { position % 8 }
-  Int(bytes[position / 8]) / (1 << place) % 2
-}
-
-pub spec fn field_at(bytes: [u8], position: Int, width: Int, order: Order) -> Int {
-  require 0 <= position, 0 <= width, position + width <= 8 * bytes.size
-  decreases width
-
-  if width == 0 { return 0 }
-  first = bit_at(bytes, position, order)
-  rest = field_at(bytes, position + 1, width - 1, order)
-  if order == :msb_first { first * (1 << (width - 1)) + rest } else { first + 2 * rest }
 }

@@ -5,6 +5,7 @@ must not panic
 
 import ./bits { Bits }
 import ./fields { Boundary, Order }
+import ./layout { signed, unpacked, unsigned }
 
 pub type ReadError =
   | too_short(wanted: Int, remaining: Int)
@@ -34,6 +35,7 @@ pub type Mark { pub readonly position: Int }
 
 pub fn Reader.new(bytes: [u8], order: Order) -> Reader {
   claim result.position == 0 and result.remaining() == 8 * bytes.size
+  claim result.unread() == unpacked(bytes, order) and result.order() == order
 
   Reader.of_bits(Bits.new(bytes, order))
 }
@@ -41,6 +43,7 @@ pub fn Reader.new(bytes: [u8], order: Order) -> Reader {
 // Returns a reader whose positions, and so its alignment, count from the first of these bits.
 pub fn Reader.of_bits(input: Bits) -> Reader {
   claim result.position == 0 and result.remaining() == input.size
+  claim result.unread() == input.list() and result.order() == input.order
 
   Reader { input, start: 0, position: 0, end: input.size }
 }
@@ -53,6 +56,7 @@ pub fn Reader.remaining(self) -> Int { @end - @position }
 // Returns the next field, of up to 64 bits, without moving past it.
 pub inline fn Reader.peek_unsigned(self, width: Int) -> u64 fails ReadError {
   claim succeeds == (0 <= width <= 64 and width <= @remaining())
+  claim if succeeds { result == unsigned(@unread()[..width], @order()) }
 
   if not 0 <= width <= fields.max_width { fail :bad_width(width) }
   @check_available(width)
@@ -62,6 +66,7 @@ pub inline fn Reader.peek_unsigned(self, width: Int) -> u64 fails ReadError {
 // Returns the next field, of up to 64 bits in two's complement, without moving past it.
 pub inline fn Reader.peek_signed(self, width: Int) -> Int fails ReadError {
   claim succeeds == (0 <= width <= 64 and width <= @remaining())
+  claim if succeeds { result == signed(@unread()[..width], @order()) }
 
   field = @peek_unsigned(width)
   fields.to_signed(field, width)
@@ -71,6 +76,7 @@ pub inline fn Reader.peek_signed(self, width: Int) -> Int fails ReadError {
 pub inline fn Reader.read_unsigned(edit self, width: Int) -> u64 fails ReadError {
   claim succeeds == (0 <= width <= 64 and width <= (old self).remaining())
   claim @has_advanced(old self, if succeeds { width } else { 0 })
+  claim if succeeds { result == unsigned((old self).unread()[..width], @order()) }
 
   value = @peek_unsigned(width)
   @position += width
@@ -81,6 +87,7 @@ pub inline fn Reader.read_unsigned(edit self, width: Int) -> u64 fails ReadError
 pub inline fn Reader.read_signed(edit self, width: Int) -> Int fails ReadError {
   claim succeeds == (0 <= width <= 64 and width <= (old self).remaining())
   claim @has_advanced(old self, if succeeds { width } else { 0 })
+  claim if succeeds { result == signed((old self).unread()[..width], @order()) }
 
   value = @peek_signed(width)
   @position += width
@@ -90,6 +97,7 @@ pub inline fn Reader.read_signed(edit self, width: Int) -> Int fails ReadError {
 pub inline fn Reader.read_bit(edit self) -> Bool fails ReadError {
   claim succeeds == ((old self).remaining() > 0)
   claim @has_advanced(old self, if succeeds { 1 } else { 0 })
+  claim if succeeds { result == (old self).unread()[0] }
 
   @read_unsigned(1) == 1
 }
@@ -99,6 +107,9 @@ pub inline fn Reader.read_bits(edit self, count: Int) -> Bits fails ReadError {
   claim succeeds == (0 <= count <= (old self).remaining())
   claim @has_advanced(old self, if succeeds { count } else { 0 })
   claim if succeeds { result.size == count }
+  claim if succeeds {
+    result.list() == (old self).unread()[..count] and result.order == @order()
+  }
 
   @skip(count)
   @input.part(@position - count, count)
@@ -151,6 +162,8 @@ pub inline fn Reader.subreader(edit self, count: Int) -> Reader fails ReadError 
       and identical(result.input, @input)
   }
 
+  claim if succeeds { result.unread() == (old self).unread()[..count] }
+
   start = @position
   @skip(count)
   Reader { input: @input, start, position: start, end: @position }
@@ -160,6 +173,10 @@ inline fn Reader.check_available(self, count: Int) fails ReadError {
   if count < 0 { fail :negative_count(count) }
   if count > @remaining() { fail :too_short(count, @remaining()) }
 }
+
+// Returns the bits that are left. Every value that's read is claimed to depend on just these, so a
+// subreader's neighbors can't leak into it.
+pub spec fn Reader.unread(self) -> [Bool] { @input.list()[@position..@end] }
 
 // Whether this is the earlier reader, moved on by some bits and otherwise the same.
 pub spec fn Reader.has_advanced(self, earlier: Reader, count: Int) -> Bool {

@@ -2,8 +2,9 @@
 
 import ./bits { Bits }
 import ./buffer { Buffer }
-import ./fields { Boundary, Order, is_signed_of, is_unsigned_of }
+import ./fields { Boundary, Order }
 import ./gaps { Gap, Gaps }
+import ./layout { is_signed_of, is_unsigned_of }
 
 pub type WriteError =
   | too_wide(needed: Int, width: Int)

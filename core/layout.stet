@@ -1,0 +1,51 @@
+// Defines the format one bit at a time. The claims are written in these terms, and the code uses
+// none of them. A string of bits is a list of Bools, in the sequence that they're read.
+
+import ./fields { Order }
+
+pub spec fn bit_at(bytes: [u8], position: Int, order: Order) -> Bool {
+  require 0 <= position < 8 * bytes.size
+
+  has_bit(bytes[position / 8], if order == :msb_first { 7 - position % 8 } else { position % 8 })
+}
+
+// Returns all the bits of some bytes.
+pub spec fn unpacked(bytes: [u8], order: Order) -> [Bool] {
+  opaque
+
+  claim result.size == 8 * bytes.size
+  claim every i in 0..8 * bytes.size { result[i] == bit_at(bytes, i, order) }
+
+  range_list(0, 8 * bytes.size).map(position => bit_at(bytes, position, order))
+}
+
+// Returns the number that a field holds.
+pub spec fn unsigned(field: [Bool], order: Order) -> Int {
+  claim is_unsigned_of(result, field.size)
+  decreases field.size
+
+  if field.size == 0 { return 0 }
+  match order {
+    :msb_first => 2 * unsigned(field[..field.size - 1], order) + Int(field[field.size - 1])
+    :lsb_first => 2 * unsigned(field[1..], order) + Int(field[0])
+  }
+}
+
+// Returns the number that a field holds in two's complement.
+pub spec fn signed(field: [Bool], order: Order) -> Int {
+  as_signed(unsigned(field, order), field.size)
+}
+
+pub spec fn as_signed(value: Int, width: Int) -> Int {
+  require 0 <= width
+
+  if 2 * value >= 1 << width { value - (1 << width) } else { value }
+}
+
+pub spec fn is_unsigned_of(value: Int, width: Int) -> Bool {
+  0 <= width and 0 <= value < 1 << width
+}
+
+pub spec fn is_signed_of(value: Int, width: Int) -> Bool {
+  0 <= width and -(1 << width) <= 2 * value < 1 << width
+}

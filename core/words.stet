@@ -1,0 +1,69 @@
+// Lemmas that connect the 64-bit words that the code moves with the bits that layout.stet defines.
+
+import ./fields { Order }
+import ./layout { bit_at, unsigned }
+
+// Returns one bit of a field that's held in a word, counting in the sequence that they're read.
+pub spec fn word_bit(word: u64, width: Int, index: Int, order: Order) -> Bool {
+  has_bit(word, if order == :msb_first { width - 1 - index } else { index })
+}
+
+// Returns the field that's held in a word's lowest bits.
+pub spec fn word_bits(word: u64, width: Int, order: Order) -> [Bool] {
+  opaque
+
+  require 0 <= width
+  claim result.size == width
+  claim every i in 0..width { result[i] == word_bit(word, width, i, order) }
+
+  range_list(0, width).map(index => word_bit(word, width, index, order))
+}
+
+pub proof fn field_holds_word(word: u64, field: [Bool], order: Order) {
+  require field.size <= 64, word < 1 << field.size
+  require every i in 0..field.size { field[i] == word_bit(word, field.size, i, order) }
+  claim unsigned(field, order) == word
+  decreases field.size
+
+  if field.size > 0 {
+    prove every k in 0..64 { has_bit(word >> 1, k) == has_bit(word, k + 1) } by bits
+    higher = if order == :msb_first { field[..field.size - 1] } else { field[1..] }
+    field_holds_word(word >> 1, higher, order)
+  }
+}
+
+pub spec fn word_at(bytes: [u8], first: Int, order: Order) -> u64 {
+  require 0 <= first, first + 8 <= bytes.size
+
+  if order == :msb_first { bytes.load_be64(first) } else { bytes.load_le64(first) }
+}
+
+// Returns one of the 72 bits of a word and the byte after it.
+pub spec fn window_bit(word: u64, last: u8, index: Int, order: Order) -> Bool {
+  if index < 64 { word_bit(word, 64, index, order) } else { word_bit(last, 8, index - 64, order) }
+}
+
+// Eight bytes have the same bits as the word that's loaded from them.
+pub proof fn word_has_bit(bytes: [u8], first: Int, index: Int, order: Order) {
+  require 0 <= first, first + 8 <= bytes.size, 0 <= index < 64
+  claim word_bit(word_at(bytes, first, order), 64, index, order)
+    == bit_at(bytes, 8 * first + index, order)
+
+  loaded_word_has_bytes(bytes, first)
+  byte_has_bit(bytes.load_le64(first), index / 8, index % 8)
+}
+
+pub proof fn window_has_bit(bytes: [u8], first: Int, index: Int, order: Order) {
+  require 0 <= first, first + 9 <= bytes.size, 0 <= index < 72
+  claim window_bit(word_at(bytes, first, order), bytes[first + 8], index, order)
+    == bit_at(bytes, 8 * first + index, order)
+
+  if index < 64 { word_has_bit(bytes, first, index, order) }
+}
+
+proof fn byte_has_bit(word: u64, byte: Int, bit: Int) {
+  require 0 <= byte < 8, 0 <= bit < 8
+  claim has_bit(word, 8 * byte + bit) == has_bit(byte_of(word, byte), bit) by bits
+  claim has_bit(word.swap_bytes(), 63 - 8 * byte - bit)
+    == has_bit(byte_of(word, byte), 7 - bit) by bits
+}

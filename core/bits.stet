@@ -1,7 +1,7 @@
 // A string of bits that can begin and end anywhere in some bytes.
 
 import ./fields { Order, Width, window_size }
-import ./layout { is_unsigned_of, unpacked, unsigned }
+import ./layout { are_zero, is_unsigned_of, replaced, unpacked, zeros, unsigned }
 import ./words { word_bits }
 
 // It borrows its bytes, so it costs nothing to make or to pass on.
@@ -41,6 +41,7 @@ pub fn Bits.slice(self, start: Int, end: Int) -> Bits? {
 // Copies the bits to bytes of their own, and pads the last one with zeros.
 pub fn Bits.to_bytes(self) -> List<u8> {
   claim result.size == @size.ceil_div(8)
+  claim unpacked(result, @order) == @list() + zeros(8 * result.size - @size)
 
   var bytes = List.filled(@size / 8 + window_size, u8(0))
   @copy_to(edit bytes, 0, @order)
@@ -68,14 +69,21 @@ internal inline fn Bits.field(self, position: Int, width: Width) -> u64 {
 // Returns a field that has the same sequence of bits when it's written in the given order.
 inline fn Bits.field_for(self, position: Int, width: Width, order: Order) -> u64 {
   require 0 <= position, position + width <= @size
+  claim is_unsigned_of(result, width)
+  claim word_bits(result, width, order) == @list()[position..position + width]
 
   field = @field(position, width)
-  if order == @order { field } else { field.reverse_bits().rotate_left(width & 63) }
+  if order == @order { field } else { fields.mirrored(field, width) }
 }
 
 // Writes these bits over some that are zero, and leaves those around them alone.
 internal fn Bits.copy_to(self, edit target: [u8], position: Int, order: Order) {
   require 0 <= position, ((position + @size) >> 3) + window_size <= target.size
+  spec before = unpacked(old target, order)
+
+  claim if are_zero(before, position, position + @size) {
+    unpacked(target, order) == replaced(before, position, @list())
+  }
 
   // A first field brings the target to a whole byte, so that the middle needs only plain stores.
   head = min(fields.padding(position, 8), @size)
@@ -92,6 +100,7 @@ internal fn Bits.copy_to(self, edit target: [u8], position: Int, order: Order) {
 
 fn Bits.copy_words(self, edit target: [u8], order: Order) {
   require @size == 8 * target.size, target.size % 8 == 0
+  claim unpacked(target, order) == @list()
 
   if order == @order and @offset % 8 == 0 {
     target.copy_from(@bytes[@offset / 8..@offset / 8 + target.size])
@@ -99,10 +108,18 @@ fn Bits.copy_words(self, edit target: [u8], order: Order) {
   }
 
   for index in 0..target.size / 8 {
+    invariant every i in 0..64 * index { layout.bit_at(target, i, order) == @list()[i] }
+
     word = @field_for(64 * index, 64, order)
     match order {
       :msb_first => target.store_be64(8 * index, word)
       :lsb_first => target.store_le64(8 * index, word)
+    }
+
+    prove every i in 64 * index..64 * index + 64 {
+      layout.bit_at(target, i, order) == @list()[i]
+    } by {
+      words.word_has_bit(target, 8 * index, i - 64 * index, order)
     }
   }
 }

@@ -3,8 +3,8 @@
 // A field of up to 64 bits touches at most nine bytes. The code always works on all nine, so it has
 // no branch on a field's width or alignment, which a processor often can't predict.
 
-import ./layout { as_signed, bit_at, is_signed_of, is_unsigned_of, unpacked, unsigned }
-import ./words { window_bit, word_at, word_bit, word_bits }
+import ./layout { are_zero, as_signed, bit_at, is_signed_of, is_unsigned_of, replaced, unpacked }
+import ./words { window_bit, word_bit, word_bits }
 
 // With msb_first, each byte is filled from its highest bit down, and a field begins with its
 // highest bit, as in JPEG. With lsb_first, both begin with their lowest bit, as in DEFLATE.
@@ -65,33 +65,48 @@ inline fn load_window(window: [u8], shift: Shift, width: Width, order: Order) ->
     words.window_has_bit(window, 0, shift + i, order)
   }
 
-  match order {
-    :msb_first => gather(window.load_be64(0), window[8], shift, width, order)
-    :lsb_first => gather(window.load_le64(0), window[8], shift, width, order)
+  last = window[8]
+  word = match order {
+    :msb_first => gather_msb_first(window.load_be64(0), last, shift, width)
+    :lsb_first => gather_lsb_first(window.load_le64(0), last, shift)
   }
+
+  prove every i in 0..64 {
+    has_bit(word & masks[width], i) == (i < width and has_bit(word, i))
+  } by bits
+
+  word & masks[width]
 }
 
-// Returns the field that lies in a word and the byte after it.
-inline fn gather(word: u64, last: u8, shift: Shift, width: Width, order: Order) -> u64 {
-  claim is_unsigned_of(result, width)
+// These two move a field from a word and the byte after it to the lowest bits of one word.
+
+inline fn gather_msb_first(word: u64, last: u8, shift: Shift, width: Width) -> u64 {
   claim every i in 0..64 {
     if i < width {
-      word_bit(result, width, i, order) == window_bit(word, last, shift + i, order)
+      has_bit(result, width - 1 - i) == window_bit(word, last, shift + i, :msb_first)
     }
   } by bits
 
-  moved = match order {
-    :msb_first => ((word <<% shift) | (u64(last) >> (8 - shift))).rotate_left(width & 63)
-    // The ninth byte is shifted in two steps, since one shift can't be by 64.
-    :lsb_first => (word >> shift) | ((u64(last) << 1) <<% (63 - shift))
-  }
+  ((word <<% shift) | (u64(last) >> (8 - shift))).rotate_left(width & 63)
+}
 
-  moved & masks[width]
+inline fn gather_lsb_first(word: u64, last: u8, shift: Shift) -> u64 {
+  claim every i in 0..64 {
+    has_bit(result, i) == window_bit(word, last, shift + i, :lsb_first)
+  } by bits
+
+  // The ninth byte is shifted in two steps, since one shift can't be by 64.
+  (word >> shift) | ((u64(last) << 1) <<% (63 - shift))
 }
 
 // Writes a field into bits that are zero, and leaves the bits around it alone.
 pub inline fn store(edit bytes: [u8], position: Int, value: u64, width: Width, order: Order) {
   require 0 <= position, (position >> 3) + window_size <= bytes.size
+  spec before = unpacked(old bytes, order)
+
+  claim if is_unsigned_of(value, width) and are_zero(before, position, position + width) {
+    unpacked(bytes, order) == replaced(before, position, word_bits(value, width, order))
+  }
 
   first = position >> 3
   (word, last) = spread(value, position & 7, width, order)
@@ -101,12 +116,18 @@ pub inline fn store(edit bytes: [u8], position: Int, value: u64, width: Width, o
   }
 
   bytes[first + 8] |= last
+  proof words.merged(old bytes, bytes, first, word, last, order)
 }
 
 // Writes a field into bits that are zero, if the rest of its nine bytes are zero too. It loads only
 // the first byte, since a wider load would have to wait for both of the previous field's stores.
 pub inline fn store_last(edit bytes: [u8], position: Int, value: u64, width: Width, order: Order) {
   require 0 <= position, (position >> 3) + window_size <= bytes.size
+  spec before = unpacked(old bytes, order)
+
+  claim if is_unsigned_of(value, width) and are_zero(before, position, before.size) {
+    unpacked(bytes, order) == replaced(before, position, word_bits(value, width, order))
+  }
 
   first = position >> 3
   (word, last) = spread(value, position & 7, width, order)
@@ -116,10 +137,21 @@ pub inline fn store_last(edit bytes: [u8], position: Int, value: u64, width: Wid
   }
 
   bytes[first + 8] = last
+  proof if are_zero(before, position, before.size) {
+    words.only_first_byte(old bytes, first, order)
+    words.merged(old bytes, bytes, first, word, last, order)
+  }
 }
 
 // Returns a field's share of its first eight bytes, and of its ninth. The value has to fit.
 inline fn spread(value: u64, shift: Shift, width: Width, order: Order) -> (u64, u8) {
+  claim every i in 0..72 {
+    if is_unsigned_of(value, width) {
+      window_bit(result.0, result.1, i, order)
+        == (shift <= i < shift + width and word_bit(value, width, i - shift, order))
+    }
+  } by bits
+
   match order {
     :msb_first => {
       at_top = value.rotate_right(width & 63)
@@ -127,6 +159,18 @@ inline fn spread(value: u64, shift: Shift, width: Width, order: Order) -> (u64, 
     }
     :lsb_first => (value <<% shift, u8.wrap((value >> 1) >> (63 - shift)))
   }
+}
+
+// Returns a field with its bits in the opposite sequence. The value has to fit.
+pub inline fn mirrored(value: u64, width: Width) -> u64 {
+  claim if is_unsigned_of(value, width) { is_unsigned_of(result, width) } by bits
+  claim every i in 0..64 {
+    if is_unsigned_of(value, width) and i < width {
+      has_bit(result, i) == has_bit(value, width - 1 - i)
+    }
+  } by bits
+
+  value.reverse_bits().rotate_left(width & 63)
 }
 
 pub inline fn fits_unsigned(value: u64, width: Width) -> Bool {

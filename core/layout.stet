@@ -19,6 +19,33 @@ pub spec fn unpacked(bytes: [u8], order: Order) -> [Bool] {
   range_list(0, 8 * bytes.size).map(position => bit_at(bytes, position, order))
 }
 
+pub spec fn zeros(count: Int) -> [Bool] {
+  opaque
+
+  require 0 <= count
+  claim result.size == count
+  claim every i in 0..count { not result[i] }
+
+  range_list(0, count).map(_ => false)
+}
+
+pub spec fn are_zero(bits: [Bool], start: Int, end: Int) -> Bool {
+  0 <= start and end <= bits.size and every i in start..end { not bits[i] }
+}
+
+// Returns the bits with a part of them overwritten.
+pub spec fn replaced(bits: [Bool], start: Int, part: [Bool]) -> [Bool] {
+  opaque
+
+  require 0 <= start, start + part.size <= bits.size
+  claim result.size == bits.size
+  claim every i in 0..bits.size {
+    result[i] == if start <= i < start + part.size { part[i - start] } else { bits[i] }
+  }
+
+  bits[..start] + part + bits[start + part.size..]
+}
+
 // Returns the number that a field holds.
 pub spec fn unsigned(field: [Bool], order: Order) -> Int {
   claim is_unsigned_of(result, field.size)

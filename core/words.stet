@@ -61,6 +61,65 @@ pub proof fn window_has_bit(bytes: [u8], first: Int, index: Int, order: Order) {
   if index < 64 { word_has_bit(bytes, first, index, order) }
 }
 
+// Setting some bits in nine bytes, by a word and a byte, sets just those bits.
+pub proof fn merged(before: [u8], after: [u8], first: Int, word: u64, last: u8, order: Order) {
+  require 0 <= first, first + 9 <= before.size, after.size == before.size
+  require word_at(after, first, order) == word_at(before, first, order) | word
+  require after[first + 8] == before[first + 8] | last
+  require every i in 0..after.size {
+    if not first <= i < first + 9 { after[i] == before[i] }
+  }
+
+  claim every i in 0..8 * after.size {
+    bit_at(after, i, order)
+      == (bit_at(before, i, order)
+        or 0 <= i - 8 * first < 72 and window_bit(word, last, i - 8 * first, order))
+  } by {
+    if 0 <= i - 8 * first < 72 {
+      window_has_bit(before, first, i - 8 * first, order)
+      window_has_bit(after, first, i - 8 * first, order)
+      either_has_bit(
+        word_at(before, first, order),
+        before[first + 8],
+        word,
+        last,
+        i - 8 * first,
+        order,
+      )
+    }
+  }
+}
+
+proof fn either_has_bit(a: u64, a_last: u8, b: u64, b_last: u8, index: Int, order: Order) {
+  require 0 <= index < 72
+  claim window_bit(a | b, a_last | b_last, index, order)
+    == (window_bit(a, a_last, index, order) or window_bit(b, b_last, index, order)) by bits
+}
+
+// If the last eight of nine bytes have no bit set, then the first byte is all that there is to
+// load.
+pub proof fn only_first_byte(bytes: [u8], first: Int, order: Order) {
+  require 0 <= first, first + 9 <= bytes.size
+  require every i in 8 * first + 8..8 * first + 72 { not bit_at(bytes, i, order) }
+  claim bytes[first + 8] == 0
+  claim word_at(bytes, first, order)
+    == if order == :msb_first { u64(bytes[first]) << 56 } else { u64(bytes[first]) }
+
+  prove every i in first + 1..first + 9 { bytes[i] == 0 } by { byte_is_zero(bytes, i, order) }
+
+  loaded_word_has_bytes(bytes, first)
+}
+
+proof fn byte_is_zero(bytes: [u8], index: Int, order: Order) {
+  require 0 <= index < bytes.size
+  require every i in 8 * index..8 * index + 8 { not bit_at(bytes, i, order) }
+  claim bytes[index] == 0
+
+  prove every k in 0..8 { not has_bit(bytes[index], k) } by {
+    prove not bit_at(bytes, 8 * index + if order == :msb_first { 7 - k } else { k }, order)
+  }
+}
+
 proof fn byte_has_bit(word: u64, byte: Int, bit: Int) {
   require 0 <= byte < 8, 0 <= bit < 8
   claim has_bit(word, 8 * byte + bit) == has_bit(byte_of(word, byte), bit) by bits

@@ -61,7 +61,7 @@ internal inline fn Bits.field(self, position: Int, width: Width) -> u64 {
   spec field = @list()[position..position + width]
 
   claim word_bits(result, width, @order) == field
-  claim result == unsigned(field, @order) by { words.field_holds_word(result, field, @order) }
+  claim result == unsigned(field, @order)
 
   fields.load(@bytes, @offset + position, width, @order)
 }

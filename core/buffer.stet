@@ -2,26 +2,42 @@
 
 import ./bits { Bits }
 import ./fields { Order, Width, window_size }
+import ./layout { are_zero, is_unsigned_of, replaced, unpacked, zeros }
+import ./words { word_bits }
 
 // The most bytes that are zeroed ahead of need, so that they're still in the cache when they're
 // used.
 const max_spare_bytes = 4096
 
-// Every bit after the first `size` is zero, and there's always room to store one more field.
+// There's always room to store one more field, and every bit after the first `size` is zero. That
+// second rule is `is_clean`, which the Writer claims. As a claim here, it would need a
+// `proved require` on `append`, which every program that imports this package would have to prove.
 pub type Buffer { bytes: List<u8>, pub readonly size: Int, pub readonly order: Order }
   where 0 <= size and (size >> 3) + window_size <= bytes.size
 
 pub fn Buffer.new(order: Order) -> Buffer {
+  claim result.is_clean()
+
   Buffer { bytes: List.filled(2 * window_size, u8(0)), size: 0, order }
 }
 
 // The value has to fit the width.
 pub inline fn Buffer.append(edit self, value: u64, width: Width) {
+  claim if (old self).is_clean() and is_unsigned_of(value, width) {
+    @is_clean() and @list() == (old self).list() + word_bits(value, width, @order)
+  }
+
   fields.store_last(edit @bytes, @size, value, width, @order)
   @append_zeros(width)
 }
 
 pub inline fn Buffer.append_zeros(edit self, count: Size) {
+  spec before = unpacked(old @bytes, old @order)
+
+  claim @size == old @size + count
+  claim unpacked(@bytes, @order) == before + zeros(8 * @bytes.size - before.size)
+  claim if (old self).is_clean() { @is_clean() and @list() == (old self).list() + zeros(count) }
+
   size = @size + count
   needed = (size >> 3) + window_size
   if needed > @bytes.size { grow(edit @bytes, needed) }
@@ -30,6 +46,7 @@ pub inline fn Buffer.append_zeros(edit self, count: Size) {
 
 fn grow(edit bytes: List<u8>, needed: Int) {
   claim bytes.size >= needed
+  claim bytes == old bytes + repeated_byte(0, bytes.size - old bytes.size)
 
   bytes.grow_to(needed + min(needed, max_spare_bytes), 0)
 }
@@ -37,6 +54,13 @@ fn grow(edit bytes: List<u8>, needed: Int) {
 // Writes a field over bits that are still zero. The value has to fit the width.
 pub fn Buffer.fill(edit self, position: Int, value: u64, width: Width) {
   require 0 <= position, position + width <= @size
+  spec before = (old self).list()
+
+  claim if (old self).is_clean()
+      and is_unsigned_of(value, width)
+      and are_zero(before, position, position + width) {
+    @is_clean() and @list() == replaced(before, position, word_bits(value, width, @order))
+  }
 
   fields.store(edit @bytes, position, value, width, @order)
 }
@@ -44,26 +68,50 @@ pub fn Buffer.fill(edit self, position: Int, value: u64, width: Width) {
 // Writes a bit string over bits that are still zero.
 pub fn Buffer.fill_bits(edit self, position: Int, bits: Bits) {
   require 0 <= position, position + bits.size <= @size
+  spec before = (old self).list()
+
+  claim if (old self).is_clean() and are_zero(before, position, position + bits.size) {
+    @is_clean() and @list() == replaced(before, position, bits.list())
+  }
 
   bits.copy_to(edit @bytes, position, @order)
 }
 
 pub fn Buffer.bits_from(self, position: Int) -> Bits {
   require 0 <= position <= @size
+  claim result.list() == @list()[position..] and result.order == @order
 
   Bits.new(@bytes, @order).part(position, @size - position)
 }
 
 // Returns the bytes that all eight bits have been written to.
-pub fn Buffer.whole_bytes(self) -> [u8] { @bytes[..@size >> 3] }
+pub fn Buffer.whole_bytes(self) -> [u8] {
+  claim unpacked(result, @order) == @list()[..8 * (@size / 8)]
+
+  @bytes[..@size >> 3]
+}
 
 // Drops some bytes from the start, unless that would mean moving more than it frees. That keeps the
 // total work in proportion to what's written. Returns whether it dropped them.
 pub fn Buffer.drop_if_cheap(edit self, byte_count: Size) -> Bool {
   require 8 * byte_count <= @size
+  claim @list() == (old self).list()[if result { 8 * byte_count } else { 0 }..]
+  claim if (old self).is_clean() { @is_clean() }
 
   if 2 * byte_count < @bytes.size { return false }
   @size -= 8 * byte_count
   @bytes.remove_range(0, byte_count)
+  proof words.unpacked_part(old @bytes, byte_count, (old @bytes).size, @order)
   true
+}
+
+// Returns the buffer's bits in the sequence that they were written.
+pub spec fn Buffer.list(self) -> [Bool] {
+  claim result.size == @size
+
+  unpacked(@bytes, @order)[..@size]
+}
+
+pub spec fn Buffer.is_clean(self) -> Bool {
+  are_zero(unpacked(@bytes, @order), @size, 8 * @bytes.size)
 }

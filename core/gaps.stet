@@ -11,12 +11,15 @@ pub fn Gap.end(self) -> Int { @position + @width }
 
 type Slot { position: Size, width: Size, is_open: Bool } where width > 0
 
+fn Slot.end(self) -> Int { @position + @width }
+
 // There's a slot for each gap from the earliest open one on, so a gap's serial number finds its
 // slot.
 pub type Gaps { slots: Deque<Slot>, first_serial: Size }
   claim @slots.size == 0 or @slots[0].is_open
+  // No two gaps overlap.
   claim every i in 0..@slots.size {
-    every j in 0..i { @slots[j].position <= @slots[i].position }
+    every j in 0..i { @slots[j].end() <= @slots[i].position }
   }
 
 pub fn Gaps.new() -> Gaps {
@@ -45,7 +48,7 @@ pub fn Gaps.first(self) -> Gap? {
 
 // A gap of no bits overlaps no byte and has nothing to wait for, so it's never open.
 pub fn Gaps.open(edit self, position: Size, width: Size) -> Gap {
-  require @slots.size == 0 or @slots[@slots.size - 1].position <= position
+  require @slots.size == 0 or @slots[@slots.size - 1].end() <= position
   claim result.position == position and result.width == width
   claim every gap: Gap {
     @is_open(gap) == ((old self).is_open(gap) or gap == result and width > 0)
@@ -61,6 +64,10 @@ pub fn Gaps.open(edit self, position: Size, width: Size) -> Gap {
 pub fn Gaps.close(edit self, closed: Gap) {
   require @is_open(closed)
   claim every gap: Gap { @is_open(gap) == ((old self).is_open(gap) and gap != closed) }
+  claim every gap: Gap {
+    if @is_open(gap) { gap.end() <= closed.position or closed.end() <= gap.position }
+  }
+
   claim every position: Int {
     if (old self).are_before(position) { @are_before(position) }
   }
@@ -83,5 +90,5 @@ pub fn Gaps.close(edit self, closed: Gap) {
 
 // Whether every gap that has a slot ends at or before this position.
 pub spec fn Gaps.are_before(self, position: Int) -> Bool {
-  every i in 0..@slots.size { @slots[i].position + @slots[i].width <= position }
+  every i in 0..@slots.size { @slots[i].end() <= position }
 }

@@ -1,7 +1,7 @@
 // Lemmas that connect the 64-bit words that the code moves with the bits that layout.stet defines.
 
 import ./fields { Order }
-import ./layout { bit_at, unsigned }
+import ./layout { bit_at, unpacked, unsigned }
 
 // Returns one bit of a field that's held in a word, counting in the sequence that they're read.
 pub spec fn word_bit(word: u64, width: Int, index: Int, order: Order) -> Bool {
@@ -15,11 +15,14 @@ pub spec fn word_bits(word: u64, width: Int, order: Order) -> [Bool] {
   require 0 <= width
   claim result.size == width
   claim every i in 0..width { result[i] == word_bit(word, width, i, order) }
+  claim if width <= 64 and word < 1 << width { unsigned(result, order) == word } by {
+    field_holds_word(word, result, order)
+  }
 
   range_list(0, width).map(index => word_bit(word, width, index, order))
 }
 
-pub proof fn field_holds_word(word: u64, field: [Bool], order: Order) {
+proof fn field_holds_word(word: u64, field: [Bool], order: Order) {
   require field.size <= 64, word < 1 << field.size
   require every i in 0..field.size { field[i] == word_bit(word, field.size, i, order) }
   claim unsigned(field, order) == word
@@ -30,6 +33,11 @@ pub proof fn field_holds_word(word: u64, field: [Bool], order: Order) {
     higher = if order == :msb_first { field[..field.size - 1] } else { field[1..] }
     field_holds_word(word >> 1, higher, order)
   }
+}
+
+pub proof fn unpacked_part(bytes: [u8], start: Int, end: Int, order: Order) {
+  require 0 <= start <= end <= bytes.size
+  claim unpacked(bytes[start..end], order) == unpacked(bytes, order)[8 * start..8 * end]
 }
 
 pub spec fn word_at(bytes: [u8], first: Int, order: Order) -> u64 {

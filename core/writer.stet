@@ -4,7 +4,8 @@ import ./bits { Bits }
 import ./buffer { Buffer }
 import ./fields { Boundary, Order }
 import ./gaps { Gap, Gaps }
-import ./layout { is_signed_of, is_unsigned_of }
+import ./layout { are_zero, is_signed_of, is_unsigned_of, signed, unpacked, unsigned, zeros }
+import ./words { word_bits }
 
 pub type WriteError =
   | too_wide(needed: Int, width: Int)
@@ -43,9 +44,16 @@ pub type Writer {
   claim every gap: Gap {
     if @gaps.is_open(gap) { 8 * @released_bytes <= gap.position }
   }
+  // A store only sets bits, so each bit that's still to be written has to be zero.
+  claim @buffer.is_clean()
+  claim every gap: Gap {
+    if @gaps.is_open(gap) {
+      are_zero(@buffer.list(), gap.position - 8 * @dropped_bytes, gap.end() - 8 * @dropped_bytes)
+    }
+  }
 
 pub fn Writer.new(order: Order) -> Writer {
-  claim result.position() == 0 and result.released_bytes == 0
+  claim result.position() == 0 and result.released_bytes == 0 and result.order() == order
   claim every gap: Gap { not result.is_open(gap) }
 
   Writer { buffer: Buffer.new(order), gaps: Gaps.new(), released_bytes: 0, dropped_bytes: 0 }
@@ -60,6 +68,7 @@ pub fn Writer.position(self) -> Int { 8 * @dropped_bytes + @buffer.size }
 pub inline fn Writer.write_unsigned(edit self, value: u64, width: Int) fails WriteError {
   claim succeeds == (width <= 64 and is_unsigned_of(value, width))
   claim if succeeds { @has_appended(old self, width) } else { identical(self, old self) }
+  claim if succeeds { unsigned(@newest(width), @order()) == value }
 
   field = unsigned_field(value, width)
   @buffer.append(field, width)
@@ -69,20 +78,21 @@ pub inline fn Writer.write_unsigned(edit self, value: u64, width: Int) fails Wri
 pub inline fn Writer.write_signed(edit self, value: Int, width: Int) fails WriteError {
   claim succeeds == (width <= 64 and is_signed_of(value, width))
   claim if succeeds { @has_appended(old self, width) } else { identical(self, old self) }
+  claim if succeeds { signed(@newest(width), @order()) == value }
 
   field = signed_field(value, width)
   @buffer.append(field, width)
 }
 
 pub inline fn Writer.write_bit(edit self, bit: Bool) {
-  claim @has_appended(old self, 1)
+  claim @has_appended(old self, 1) and @newest(1) == [bit]
 
   @buffer.append(u64(bit), 1)
 }
 
 // Splices in a bit string. Its bits keep their sequence, even if its order isn't this writer's.
 pub fn Writer.write_bits(edit self, bits: Bits) {
-  claim @has_appended(old self, bits.size)
+  claim @has_appended(old self, bits.size) and @newest(bits.size) == bits.list()
 
   start = @buffer.size
   @buffer.append_zeros(bits.size)
@@ -92,13 +102,16 @@ pub fn Writer.write_bits(edit self, bits: Bits) {
 // Appends each byte as a field of eight bits, at any alignment.
 pub fn Writer.write_bytes(edit self, bytes: [u8]) {
   claim @has_appended(old self, 8 * bytes.size)
+  claim @newest(8 * bytes.size) == unpacked(bytes, @order())
 
   @write_bits(Bits.new(bytes, @order()))
 }
 
 // Appends zeros up to the next multiple of the boundary, unless it's at one.
 pub inline fn Writer.align(edit self, boundary: Boundary = 8) {
-  claim @has_appended(old self, fields.padding((old self).position(), boundary))
+  spec count = fields.padding((old self).position(), boundary)
+
+  claim @has_appended(old self, count) and @newest(count) == zeros(count)
   claim @position() % boundary == 0
 
   @buffer.append_zeros(fields.padding(@position(), boundary))
@@ -109,6 +122,7 @@ pub inline fn Writer.align(edit self, boundary: Boundary = 8) {
 pub fn Writer.reserve(edit self, width: Size) -> Gap {
   claim result.position == (old self).position() and result.width == width
   claim @position() == result.end() and @released_bytes == old @released_bytes
+  claim @held() == (old self).held() + zeros(width) and @order() == (old self).order()
   claim every gap: Gap {
     @is_open(gap) == ((old self).is_open(gap) or gap == result and width > 0)
   }
@@ -126,6 +140,7 @@ pub fn Writer.fill_unsigned(edit self, gap: Gap, value: u64) fails WriteError {
   claim succeeds
     == ((old self).can_fill(gap) and gap.width <= 64 and is_unsigned_of(value, gap.width))
   claim if succeeds { @has_filled(old self, gap) } else { identical(self, old self) }
+  claim if succeeds { unsigned(@bits_in(gap), @order()) == value }
 
   @fill_field(gap, unsigned_field(value, gap.width))
 }
@@ -135,6 +150,7 @@ pub fn Writer.fill_signed(edit self, gap: Gap, value: Int) fails WriteError {
   claim succeeds
     == ((old self).can_fill(gap) and gap.width <= 64 and is_signed_of(value, gap.width))
   claim if succeeds { @has_filled(old self, gap) } else { identical(self, old self) }
+  claim if succeeds { signed(@bits_in(gap), @order()) == value }
 
   @fill_field(gap, signed_field(value, gap.width))
 }
@@ -143,6 +159,7 @@ pub fn Writer.fill_signed(edit self, gap: Gap, value: Int) fails WriteError {
 pub fn Writer.fill_bits(edit self, gap: Gap, bits: Bits) fails WriteError {
   claim succeeds == ((old self).can_fill(gap) and bits.size == gap.width)
   claim if succeeds { @has_filled(old self, gap) } else { identical(self, old self) }
+  claim if succeeds { @bits_in(gap) == bits.list() }
 
   if bits.size != gap.width { fail :wrong_size(bits.size, gap.width) }
   if gap.width == 0 { return }
@@ -151,7 +168,10 @@ pub fn Writer.fill_bits(edit self, gap: Gap, bits: Bits) fails WriteError {
 }
 
 fn Writer.fill_field(edit self, gap: Gap, field: u64) fails WriteError {
-  require gap.width <= fields.max_width
+  require gap.width <= fields.max_width, fields.fits_unsigned(field, gap.width)
+  claim succeeds == (old self).can_fill(gap)
+  claim if succeeds { @has_filled(old self, gap) } else { identical(self, old self) }
+  claim if succeeds { @bits_in(gap) == word_bits(field, gap.width, @order()) }
 
   if gap.width == 0 { return }
   @close(gap)
@@ -167,6 +187,10 @@ fn Writer.close(edit self, gap: Gap) fails WriteError {
 pub fn Writer.take_bytes(edit self) -> List<u8> {
   claim result.size == @released_bytes - old @released_bytes
   claim @position() == (old self).position() and identical(@gaps, old @gaps)
+  claim @order() == (old self).order()
+
+  // Each bit is either handed over or still held, once and in order.
+  claim unpacked(result, @order()) + @held() == (old self).held()
 
   // It stops only at a byte that isn't complete, or that an open gap begins in.
   claim @released_bytes == @position() / 8
@@ -190,6 +214,12 @@ pub fn Writer.finish(edit self) -> List<u8> fails WriteError {
       and 0 <= @position() - (old self).position() < 8
   }
 
+  claim if succeeds {
+    unpacked(result, @order()) == (old self).held() + zeros(@position() - (old self).position())
+  }
+
+  claim @order() == (old self).order() and identical(@gaps, old @gaps)
+
   @check_all_filled()
   @align()
   @take_bytes()
@@ -200,6 +230,7 @@ pub fn Writer.finish(edit self) -> List<u8> fails WriteError {
 pub fn Writer.pending_bits(self) -> Bits fails WriteError {
   claim fails == any gap: Gap { @is_open(gap) }
   claim if succeeds { result.size == @position() - 8 * @released_bytes }
+  claim if succeeds { result.list() == @held() and result.order == @order() }
 
   @check_all_filled()
   @buffer.bits_from(8 * (@released_bytes - @dropped_bytes))
@@ -216,6 +247,10 @@ inline fn unsigned_field(value: u64, width: Int) -> u64 fails WriteError {
 }
 
 inline fn signed_field(value: Int, width: Int) -> u64 fails WriteError {
+  claim if succeeds {
+    is_unsigned_of(result, width) and layout.as_signed(result, width) == value
+  }
+
   if not 0 <= width <= fields.max_width { fail :bad_width(width) }
   if not fields.fits_signed(value, width) {
     magnitude = if value < 0 { -1 - value } else { value }
@@ -225,21 +260,45 @@ inline fn signed_field(value: Int, width: Int) -> u64 fails WriteError {
   fields.from_signed(value, width)
 }
 
-// Whether this writer is some bits longer than the earlier one, with the same gaps and released
-// bytes.
+// Returns the bits that haven't been handed over. Those of an open gap are zeros.
+pub spec fn Writer.held(self) -> [Bool] {
+  claim result.size == @position() - 8 * @released_bytes
+
+  @buffer.list()[8 * (@released_bytes - @dropped_bytes)..]
+}
+
+// Returns the last bits that were written, or no bits if some of them have been handed over.
+pub spec fn Writer.newest(self, count: Int) -> [Bool] {
+  if 0 <= count <= @held().size { @held()[@held().size - count..] } else { [] }
+}
+
+// Returns the bits in a gap's place, or no bits if they aren't all held.
+pub spec fn Writer.bits_in(self, gap: Gap) -> [Bool] {
+  start = gap.position - 8 * @released_bytes
+  if 0 <= start <= @held().size - gap.width { @held()[start..start + gap.width] } else { [] }
+}
+
+// Whether this writer has some more bits after the earlier one's, and is otherwise the same.
 pub spec fn Writer.has_appended(self, earlier: Writer, count: Int) -> Bool {
   8 * @dropped_bytes + @buffer.size == 8 * earlier.dropped_bytes + earlier.buffer.size + count
     and @released_bytes == earlier.released_bytes
     and identical(@gaps, earlier.gaps)
+    and @order() == earlier.order()
+    and @held() == earlier.held() + @newest(count)
 }
 
 pub spec fn Writer.can_fill(self, gap: Gap) -> Bool { gap.width == 0 or @is_open(gap) }
 
-// Whether this writer has the earlier one's length and released bytes, and all its open gaps but
-// one. A gap of no bits may be any writer's, so filling one has to change nothing at all.
+// Whether one of the earlier writer's gaps is now closed, and nothing outside that gap has changed.
+// A gap of no bits may be any writer's, so filling one has to change nothing at all.
 pub spec fn Writer.has_filled(self, earlier: Writer, filled: Gap) -> Bool {
   if filled.width == 0 { return identical(self, earlier) }
-  @position() == earlier.position()
+  8 * @released_bytes <= filled.position
+    and filled.end() <= @position()
+    and @position() == earlier.position()
     and @released_bytes == earlier.released_bytes
+    and @order() == earlier.order()
+    and @held()
+      == layout.replaced(earlier.held(), filled.position - 8 * @released_bytes, @bits_in(filled))
     and every gap: Gap { @is_open(gap) == (earlier.is_open(gap) and gap != filled) }
 }

@@ -1,0 +1,108 @@
+// Lemmas that connect big numbers, and the bytes that hold them, with the fields that layout.stet
+// defines.
+
+import big
+
+import ./fields { Order }
+import ./layout { unpacked, unsigned, zeros }
+import ./words { word_bits }
+
+pub proof fn power_is_shift(exponent: Int) {
+  require 0 <= exponent
+  claim big.power(2, exponent) == 1 << exponent
+  decreases exponent
+
+  if exponent > 0 { power_is_shift(exponent - 1) }
+}
+
+// Returns the field that has these high bits and these low ones.
+pub spec fn joined(high: [Bool], low: [Bool], order: Order) -> [Bool] {
+  if order == :msb_first { high + low } else { low + high }
+}
+
+pub proof fn joined_value(high: [Bool], low: [Bool], order: Order) {
+  claim unsigned(joined(high, low, order), order)
+    == unsigned(high, order) * (1 << low.size) + unsigned(low, order)
+  decreases low.size
+
+  if low.size > 0 {
+    rest = if order == :msb_first { low[..low.size - 1] } else { low[1..] }
+    joined_value(high, rest, order)
+    prove 1 << low.size == 2 * (1 << rest.size)
+    if order == :msb_first {
+      prove (high + low)[..high.size + low.size - 1] == high + rest
+    } else {
+      prove (low + high)[1..] == rest + high
+    }
+  }
+}
+
+pub proof fn zeros_value(count: Int, order: Order) {
+  require 0 <= count
+  claim unsigned(zeros(count), order) == 0
+  decreases count
+
+  if count > 0 {
+    zeros_value(count - 1, order)
+    prove zeros(count)[1..] == zeros(count - 1) and zeros(count)[..count - 1] == zeros(count - 1)
+  }
+}
+
+// Returns a number's bytes with the highest first, given them in the sequence that they're written.
+pub spec fn highest_first(bytes: [u8], order: Order) -> [u8] {
+  if order == :msb_first { bytes } else { bytes.reversed() }
+}
+
+pub proof fn bytes_value(bytes: [u8], order: Order) {
+  claim unsigned(unpacked(bytes, order), order) == big_endian(highest_first(bytes, order))
+  decreases bytes.size
+
+  if bytes.size > 0 {
+    high = if order == :msb_first { bytes[..bytes.size - 1] } else { bytes[1..] }
+    low = if order == :msb_first { bytes[bytes.size - 1] } else { bytes[0] }
+    bytes_value(high, order)
+    prove unpacked(bytes, order) == joined(unpacked(high, order), word_bits(low, 8, order), order)
+    joined_value(unpacked(high, order), word_bits(low, 8, order), order)
+    prove highest_first(bytes, order)[..bytes.size - 1] == highest_first(high, order)
+  }
+}
+
+// A number that fits in the lower part of a field is that part's value.
+pub proof fn low_part_value(high: [Bool], low: [Bool], order: Order) {
+  require unsigned(joined(high, low, order), order) < 1 << low.size
+  claim unsigned(low, order) == unsigned(joined(high, low, order), order)
+
+  joined_value(high, low, order)
+}
+
+// Padding multiplies a field's value if it's at the low end, and otherwise leaves it alone.
+pub proof fn padded_value(field: [Bool], count: Int, order: Order) {
+  require 0 <= count
+
+  spec padded = unsigned(field + zeros(count), order)
+
+  claim unsigned(field, order) == if order == :msb_first { padded / (1 << count) } else { padded }
+
+  zeros_value(count, order)
+  if order == :msb_first {
+    joined_value(field, zeros(count), order)
+  } else {
+    joined_value(zeros(count), field, order)
+  }
+}
+
+// A field's highest bit is set exactly when it's in the upper half of its range.
+pub proof fn highest_bit(value: Int, width: Int) {
+  require 0 < width, 0 <= value < 1 << width
+  claim (value / (1 << (width - 1)) % 2 == 1) == (2 * value >= 1 << width)
+
+  prove 1 << width == 2 * (1 << (width - 1))
+}
+
+pub proof fn bit_size_fits(value: Int, width: Int) {
+  require 0 <= value, 0 <= width
+  claim (big.bit_size(value) <= width) == (value < 1 << width)
+  decreases width
+
+  if width > 0 { bit_size_fits(value / 2, width - 1) }
+}

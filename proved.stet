@@ -1,0 +1,217 @@
+// The laws that take several calls to state. Each is a function that makes the real calls, and the
+// prover shows that it returns true. The package's users can't import this file.
+
+import big { Integer, Nat }
+
+import ./bitio { Bits, Gap, Order, ReadError, Reader, WriteError, Writer }
+import ./core/layout { signed, unpacked, unsigned }
+import ./wide
+
+// Each kind of number that a field can hold.
+pub type Value = unsigned(u64) | signed(Int) | big_unsigned(Nat) | big_signed(Integer)
+
+// Every call that changes a writer.
+pub type Call =
+  | write(Value, width: Size)
+  | write_bit(Bool)
+  | write_bits(Bits)
+  | write_bytes([u8])
+  | align(bitio.Boundary)
+  | reserve(width: Size)
+  | fill(Gap, Value)
+  | fill_bits(Gap, Bits)
+  | take_bytes
+  | finish
+
+// A number reads back exactly, whatever calls come before it and after it. The law fails only if
+// the writer refuses the number, or a gap is still open at the end.
+pub fn number_reads_back(
+  order: Order,
+  before: [Call],
+  value: Value,
+  width: Size,
+  after: [Call],
+) -> Bool fails WriteError {
+  claim if succeeds { result }
+
+  var stream = Stream.after(order, before)
+  position = stream.writer.position()
+  write(edit stream.writer, value, width)
+  bytes = stream.finish_after(after, position, width)
+  has_value_at(bytes, order, position, value, width)
+}
+
+// So does a number that's put in a gap, however long ago the gap was reserved.
+pub fn filled_gap_reads_back(
+  order: Order,
+  before: [Call],
+  gap: Gap,
+  value: Value,
+  after: [Call],
+) -> Bool fails WriteError {
+  claim if succeeds and gap.width > 0 { result }
+
+  var stream = Stream.after(order, before)
+  fill(edit stream.writer, gap, value)
+  bytes = stream.finish_after(after, gap.position, gap.width)
+  has_value_at(bytes, order, gap.position, value, gap.width)
+}
+
+// A bit string of either order keeps its sequence, whether it's appended or fills a gap.
+pub fn bits_read_back(
+  order: Order,
+  before: [Call],
+  gap: Gap?,
+  bits: Bits,
+  after: [Call],
+) -> ProofOnly<Bool> fails WriteError {
+  claim if succeeds and bits.size > 0 { result }
+
+  var stream = Stream.after(order, before)
+  position = gap?.position else stream.writer.position()
+  if gap is some(filled) {
+    stream.writer.fill_bits(filled, bits)
+  } else {
+    stream.writer.write_bits(bits)
+  }
+
+  bytes = stream.finish_after(after, position, bits.size)
+
+  var reader = Reader.new(bytes, order)
+  reader.skip(position) catch _ { return proof_only(false) }
+  found = reader.read_bits(bits.size) catch _ { return proof_only(false) }
+  proof_only(found.list() == bits.list())
+}
+
+// A writer, and all the bytes that it has handed over.
+type Stream { writer: Writer, sent: List<u8> }
+  claim @sent.size == @writer.released_bytes
+
+spec fn Stream.bits(self) -> [Bool] { unpacked(@sent, @writer.order()) + @writer.held() }
+
+// Whether these bits have been written, and none of them is in an open gap.
+spec fn Stream.is_settled(self, start: Int, width: Int) -> Bool {
+  0 <= start and 0 <= width and start + width <= @writer.position() and every gap: Gap {
+    if @writer.is_open(gap) { gap.end() <= start or start + width <= gap.position }
+  }
+}
+
+fn Stream.after(order: Order, calls: [Call]) -> Stream {
+  claim result.writer.order() == order
+
+  var stream = Stream { writer: Writer.new(order), sent: [] }
+  for call in calls {
+    invariant stream.writer.order() == order
+
+    stream.make(call, 0, 0) catch _ {}
+  }
+
+  stream
+}
+
+// Makes the calls, going on past any that's refused, and returns the whole stream's bytes. Here and
+// in `make`, start and width only say which bits the claim is about.
+fn Stream.finish_after(edit self, calls: [Call], start: Int, width: Int) -> List<u8>
+    fails WriteError {
+  claim if succeeds and (old self).is_settled(start, width) {
+    start + width <= 8 * result.size
+      and unpacked(result, (old self).writer.order())[start..start + width]
+        == (old self).bits()[start..start + width]
+  }
+
+  for call in calls {
+    invariant @keeps(old self, start, width)
+
+    @make(call, start, width) catch _ {}
+  }
+
+  @make(:finish, start, width)
+  @sent
+}
+
+spec fn Stream.keeps(self, earlier: Stream, start: Int, width: Int) -> Bool {
+  @writer.order() == earlier.writer.order()
+    and if earlier.is_settled(start, width) {
+      @is_settled(start, width)
+        and @bits()[start..start + width] == earlier.bits()[start..start + width]
+    }
+}
+
+// No call changes a bit that's settled.
+fn Stream.make(edit self, call: Call, start: Int, width: Int) fails WriteError {
+  claim @keeps(old self, start, width)
+  claim if succeeds and call is :finish { @writer.held().size == 0 }
+
+  match call {
+    :write(value, size) => write(edit @writer, value, size)
+    :write_bit(bit) => @writer.write_bit(bit)
+    :write_bits(bits) => @writer.write_bits(bits)
+    :write_bytes(bytes) => @writer.write_bytes(bytes)
+    :align(boundary) => @writer.align(boundary)
+    :reserve(size) => _ = @writer.reserve(size)
+    :fill(gap, value) => fill(edit @writer, gap, value)
+    :fill_bits(gap, bits) => @writer.fill_bits(gap, bits)
+    :take_bytes => @sent.append(@writer.take_bytes())
+    :finish => @sent.append(@writer.finish())
+  }
+}
+
+spec fn holds(field: [Bool], order: Order, value: Value) -> Bool {
+  match value {
+    :unsigned(number) => field.size <= 64 and unsigned(field, order) == number
+    :signed(number) => field.size <= 64 and signed(field, order) == number
+    :big_unsigned(number) => unsigned(field, order) == number.value()
+    :big_signed(number) => signed(field, order) == number.value()
+  }
+}
+
+fn write(edit writer: Writer, value: Value, width: Size) fails WriteError {
+  claim if succeeds {
+    writer.has_appended(old writer, width) and holds(writer.newest(width), writer.order(), value)
+  } else {
+    identical(writer, old writer)
+  }
+
+  match value {
+    :unsigned(number) => writer.write_unsigned(number, width)
+    :signed(number) => writer.write_signed(number, width)
+    :big_unsigned(number) => wide.write_unsigned(edit writer, number, width)
+    :big_signed(number) => wide.write_signed(edit writer, number, width)
+  }
+}
+
+fn fill(edit writer: Writer, gap: Gap, value: Value) fails WriteError {
+  claim if succeeds { (old writer).can_fill(gap) }
+  claim if succeeds {
+    writer.has_filled(old writer, gap) and holds(writer.bits_in(gap), writer.order(), value)
+  } else {
+    identical(writer, old writer)
+  }
+
+  match value {
+    :unsigned(number) => writer.fill_unsigned(gap, number)
+    :signed(number) => writer.fill_signed(gap, number)
+    :big_unsigned(number) => wide.fill_unsigned(edit writer, gap, number)
+    :big_signed(number) => wide.fill_signed(edit writer, gap, number)
+  }
+}
+
+fn has_value_at(bytes: [u8], order: Order, start: Int, value: Value, width: Size) -> Bool {
+  claim if 0 <= start <= 8 * bytes.size - width
+      and holds(unpacked(bytes, order)[start..start + width], order, value) {
+    result
+  }
+
+  var reader = Reader.new(bytes, order)
+  {
+    reader.skip(start)
+    match value {
+      :unsigned(number) => reader.read_unsigned(width) == number
+      :signed(number) => reader.read_signed(width) == number
+      :big_unsigned(number) => wide.read_unsigned(edit reader, width).compare(number) == 0
+      :big_signed(number) => wide.read_signed(edit reader, width).compare(number) == 0
+    }
+  } catch _ {
+    false
+  }
+}

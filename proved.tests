@@ -1,0 +1,28 @@
+// The laws say nothing about a run that's refused, so these show that ordinary ones aren't.
+
+test "the laws cover each kind of number, amid gaps and released bytes" {
+  order = each(Order.all)
+  value = each(
+    Value.unsigned(300),
+    :signed(-300),
+    :big_unsigned(Nat.from_u64(300)),
+    :big_signed(Integer.from_int(-300)),
+  )
+
+  // A gap doesn't know its writer, so a twin can make the one that the calls will reserve.
+  var twin = Writer.new(order)
+  twin.write_unsigned(0, 11)
+  gap = twin.reserve(19)
+  before: List<Call> = [:write(:signed(-1), 11), :reserve(19), :take_bytes]
+  after: List<Call> = [:write_bit(true), :take_bytes, :fill(gap, :signed(-1)), :align(32)]
+
+  expect number_reads_back(order, before, value, 10, after)
+  expect filled_gap_reads_back(order, before, gap, value, after)
+  expect number_reads_back(order, before, value, 8, after) fails :too_wide(_, 8)
+  expect number_reads_back(order, before, value, 10, []) fails :unfilled_gap(11)
+
+  bytes: List<u8> = [1, 2, 3]
+  bits = try Bits.new(bytes, :lsb_first).slice(2, 21)
+  expect bits_read_back(order, before, none, bits, after) succeeds
+  expect bits_read_back(order, before, gap, bits, after) succeeds
+}

@@ -76,11 +76,33 @@ pub fn bits_read_back(
   }
 
   bytes = stream.finish_after(after, position, bits.size)
-
-  var reader = Reader.new(bytes, order)
-  reader.skip(position) catch _ { return proof_only(false) }
-  found = reader.read_bits(bits.size) catch _ { return proof_only(false) }
+  found = bits_at(bytes, order, position, bits.size) catch _ { return proof_only(false) }
   proof_only(found.list() == bits.list())
+}
+
+// Past some length a position has to overflow. This one is 32 TiB.
+const max_bits = 1 << 48
+
+// The writer's claims only cover calls that return, so a call that panicked would meet them all.
+pub fn writer_never_panics(edit writer: Writer, call: Call) fails WriteError {
+  require writer.position() <= max_bits
+  claim never panics
+
+  match call {
+    :write(:unsigned(number), width) => writer.write_unsigned(number, width)
+    :write(:signed(number), width) => writer.write_signed(number, width)
+    :write_bit(bit) => writer.write_bit(bit)
+    :write_bits(bits) => if bits.size <= max_bits { writer.write_bits(bits) }
+    :write_bytes(bytes) => if 8 * bytes.size <= max_bits { writer.write_bytes(bytes) }
+    :align(boundary) => if boundary <= max_bits { writer.align(boundary) }
+    :reserve(width) => if width <= max_bits { _ = writer.reserve(width) }
+    :fill(gap, :unsigned(number)) => writer.fill_unsigned(gap, number)
+    :fill(gap, :signed(number)) => writer.fill_signed(gap, number)
+    :fill_bits(gap, bits) => writer.fill_bits(gap, bits)
+    :take_bytes => _ = writer.take_bytes()
+    :finish => _ = writer.finish()
+    :write(_, _) | :fill(_, _) => {}  // Calls on big numbers aren't covered.
+  }
 }
 
 // A writer, and all the bytes that it has handed over.
@@ -214,4 +236,13 @@ fn has_value_at(bytes: [u8], order: Order, start: Int, value: Value, width: Size
   } catch _ {
     false
   }
+}
+
+fn bits_at(bytes: [u8], order: Order, start: Int, size: Int) -> Bits fails ReadError {
+  claim succeeds == (0 <= start <= start + size <= 8 * bytes.size)
+  claim if succeeds { result.list() == unpacked(bytes, order)[start..start + size] }
+
+  var reader = Reader.new(bytes, order)
+  reader.skip(start)
+  reader.read_bits(size)
 }

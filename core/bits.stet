@@ -30,6 +30,7 @@ pub fn Bits.new(bytes: [u8], order: Order) -> Bits {
 
 // Returns the bits from start up to end, or none if that isn't a range within these.
 pub fn Bits.slice(self, start: Int, end: Int) -> Bits? {
+  claim never panics
   claim (result is not none) == (0 <= start <= end <= @size)
   claim if result is some(part) { part.size == end - start and part.order == @order }
   claim if result is some(part) { part.list() == @list()[start..end] }
@@ -40,6 +41,7 @@ pub fn Bits.slice(self, start: Int, end: Int) -> Bits? {
 
 // Copies the bits to bytes of their own, and pads the last one with zeros.
 pub fn Bits.to_bytes(self) -> List<u8> {
+  claim never panics
   claim result.size == @size.ceil_div(8)
   claim unpacked(result, @order) == @list() + zeros(8 * result.size - @size)
 

@@ -88,7 +88,9 @@ pub fn Gaps.close(edit self, closed: Gap) {
   prove every i in 0..@slots.size { @slots[i] == marked[i + count] }
 }
 
-// Whether every gap that has a slot ends at or before this position.
+// Whether every gap that has a slot ends at or before this position. There can't then have been
+// more gaps than bits, which keeps the serial numbers from overflowing.
 pub spec fn Gaps.are_before(self, position: Int) -> Bool {
-  every i in 0..@slots.size { @slots[i].end() <= position }
+  @first_serial + @slots.size <= position
+    and every i in 0..@slots.size { @slots[i].end() <= position }
 }

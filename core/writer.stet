@@ -228,6 +228,7 @@ pub fn Writer.finish(edit self) -> List<u8> fails WriteError {
 // Returns the bits that haven't been handed over, with no padding, to read or to splice into
 // another writer. It fails if a gap is open.
 pub fn Writer.pending_bits(self) -> Bits fails WriteError {
+  claim never panics
   claim fails == any gap: Gap { @is_open(gap) }
   claim if succeeds { result.size == @position() - 8 * @released_bytes }
   claim if succeeds { result.list() == @held() and result.order == @order() }

@@ -98,6 +98,9 @@ pub fn Buffer.drop_if_cheap(edit self, byte_count: Size) -> Bool {
   claim @list() == (old self).list()[if result { 8 * byte_count } else { 0 }..]
   claim if (old self).is_clean() { @is_clean() }
 
+  // The bytes that are left are the ones that were moved.
+  claim if result { @bytes.size <= byte_count }
+
   if 2 * byte_count < @bytes.size { return false }
   @size -= 8 * byte_count
   @bytes.remove_range(0, byte_count)

@@ -142,6 +142,7 @@ fn Stream.finish_after(edit self, calls: [Call], start: Int, width: Int) -> List
   }
 
   for call in calls {
+    // This is the heart of each law: what's settled stays as it is, after any number of calls.
     invariant @keeps(old self, start, width)
 
     @make(call, start, width) catch _ {}

@@ -88,10 +88,7 @@ pub fn read_signed(edit reader: Reader, width: Int) -> Integer fails ReadError {
   }
 
   field = read_unsigned(edit reader, width)
-  proof if width > 0 {
-    numbers.power_is_shift(width - 1)
-    numbers.highest_bit(field.value(), width)
-  }
+  proof if width > 0 { numbers.power_is_shift(width - 1) }
 
   is_negative = width > 0 and field.has_bit(width - 1)
   if is_negative { field.to_integer().sub(power_of_two(width)) } else { field.to_integer() }
@@ -122,7 +119,6 @@ fn field_bits(bytes: [u8], width: Size, order: Order) -> Bits {
   start = if order == :msb_first { 8 * bytes.size - width } else { 0 }
   proof if width <= all.size and is_unsigned_of(unsigned(all, order), width) {
     high = if order == :msb_first { all[..start] } else { all[width..] }
-    prove all == numbers.joined(high, all[start..start + width], order)
     numbers.low_part_value(high, all[start..start + width], order)
   }
 

@@ -78,6 +78,8 @@ pub fn Gaps.close(edit self, closed: Gap) {
     spec dropped = @first_serial - old @first_serial
 
     invariant 0 <= dropped <= marked.size and @slots.items() == marked[dropped..]
+
+    // Only closed slots are dropped, so no open gap is forgotten.
     invariant every i in 0..dropped { not marked[i].is_open }
 
     @slots.pop_front()

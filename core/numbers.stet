@@ -28,12 +28,6 @@ pub proof fn joined_value(high: [Bool], low: [Bool], order: Order) {
   if low.size > 0 {
     rest = if order == :msb_first { low[..low.size - 1] } else { low[1..] }
     joined_value(high, rest, order)
-    prove 1 << low.size == 2 * (1 << rest.size)
-    if order == :msb_first {
-      prove (high + low)[..high.size + low.size - 1] == high + rest
-    } else {
-      prove (low + high)[1..] == rest + high
-    }
   }
 }
 
@@ -42,10 +36,7 @@ pub proof fn zeros_value(count: Int, order: Order) {
   claim unsigned(zeros(count), order) == 0
   decreases count
 
-  if count > 0 {
-    zeros_value(count - 1, order)
-    prove zeros(count)[1..] == zeros(count - 1) and zeros(count)[..count - 1] == zeros(count - 1)
-  }
+  if count > 0 { zeros_value(count - 1, order) }
 }
 
 // Returns a number's bytes with the highest first, given them in the sequence that they're written.
@@ -63,7 +54,6 @@ pub proof fn bytes_value(bytes: [u8], order: Order) {
     bytes_value(high, order)
     prove unpacked(bytes, order) == joined(unpacked(high, order), word_bits(low, 8, order), order)
     joined_value(unpacked(high, order), word_bits(low, 8, order), order)
-    prove highest_first(bytes, order)[..bytes.size - 1] == highest_first(high, order)
   }
 }
 
@@ -72,6 +62,7 @@ pub proof fn low_part_value(high: [Bool], low: [Bool], order: Order) {
   require unsigned(joined(high, low, order), order) < 1 << low.size
   claim unsigned(low, order) == unsigned(joined(high, low, order), order)
 
+  // Any bit that was set in the high part would make the number too large.
   joined_value(high, low, order)
 }
 
@@ -84,19 +75,7 @@ pub proof fn padded_value(field: [Bool], count: Int, order: Order) {
   claim unsigned(field, order) == if order == :msb_first { padded / (1 << count) } else { padded }
 
   zeros_value(count, order)
-  if order == :msb_first {
-    joined_value(field, zeros(count), order)
-  } else {
-    joined_value(zeros(count), field, order)
-  }
-}
-
-// A field's highest bit is set exactly when it's in the upper half of its range.
-pub proof fn highest_bit(value: Int, width: Int) {
-  require 0 < width, 0 <= value < 1 << width
-  claim (value / (1 << (width - 1)) % 2 == 1) == (2 * value >= 1 << width)
-
-  prove 1 << width == 2 * (1 << (width - 1))
+  if order == :msb_first { joined_value(field, zeros(count), order) }
 }
 
 pub proof fn bit_size_fits(value: Int, width: Int) {

@@ -29,7 +29,6 @@ proof fn field_holds_word(word: u64, field: [Bool], order: Order) {
   decreases field.size
 
   if field.size > 0 {
-    prove every k in 0..64 { has_bit(word >> 1, k) == has_bit(word, k + 1) } by bits
     higher = if order == :msb_first { field[..field.size - 1] } else { field[1..] }
     field_holds_word(word >> 1, higher, order)
   }
@@ -86,22 +85,8 @@ pub proof fn merged(before: [u8], after: [u8], first: Int, word: u64, last: u8, 
     if 0 <= i - 8 * first < 72 {
       window_has_bit(before, first, i - 8 * first, order)
       window_has_bit(after, first, i - 8 * first, order)
-      either_has_bit(
-        word_at(before, first, order),
-        before[first + 8],
-        word,
-        last,
-        i - 8 * first,
-        order,
-      )
     }
   }
-}
-
-proof fn either_has_bit(a: u64, a_last: u8, b: u64, b_last: u8, index: Int, order: Order) {
-  require 0 <= index < 72
-  claim window_bit(a | b, a_last | b_last, index, order)
-    == (window_bit(a, a_last, index, order) or window_bit(b, b_last, index, order)) by bits
 }
 
 // If the last eight of nine bytes have no bit set, then the first byte is all that there is to
@@ -114,8 +99,6 @@ pub proof fn only_first_byte(bytes: [u8], first: Int, order: Order) {
     == if order == :msb_first { u64(bytes[first]) << 56 } else { u64(bytes[first]) }
 
   prove every i in first + 1..first + 9 { bytes[i] == 0 } by { byte_is_zero(bytes, i, order) }
-
-  loaded_word_has_bytes(bytes, first)
 }
 
 proof fn byte_is_zero(bytes: [u8], index: Int, order: Order) {

@@ -58,16 +58,37 @@ Use a gap only with the writer that reserved it, and a mark only on the input th
 
 ## What's proved
 
-- A number of up to 64 bits is accepted exactly when it fits its field or its open gap. A write or a fill that's refused changes nothing, and a write that's accepted adds just its width.
-- The count of bytes handed over never reaches into an unfilled gap, and `take_bytes` stops only at an open gap or an incomplete byte.
-- A gap of one bit or more stays open until it's filled, and can't be filled again. `finish` fails exactly when one is open.
-- A read with a valid width succeeds exactly when enough bits are left, and moves by just that width. One that fails leaves the reader as it was.
-- A subreader covers just the bits that it was given, and no read, skip or rewind moves it outside them.
-- No input, width or count makes a `Reader`'s method panic.
+These hold for every width and alignment, in both orders. The claims are written in terms of core/layout.stet, which defines the format one bit at a time. The laws that take several calls are in proved.stet.
+
+**Reading back**
+- A number that's written, or put in a gap, reads back exactly from the bytes that the writer hands over, whatever calls come before it and after it. That covers signed, unsigned and big numbers. A bit string reads back in the same sequence, even from the other order.
+
+**Writing**
+- A number is accepted exactly when it fits its field or its open gap, and that's at most 64 bits wide unless the call is one of `wide`'s. A call that's refused changes nothing.
+- A write appends just its own bits, and leaves the earlier ones alone. Padding is zeros.
+- A fill changes no bit outside its gap. Filling a gap of no bits changes nothing at all.
+- A gap of one bit or more stays open until it's filled, and can't be filled again. `finish` and `pending_bits` fail exactly when one is open.
+- No byte is handed over while it overlaps an unfilled gap, and `take_bytes` stops only at an open gap or an incomplete byte.
+- `take_bytes` and `finish` hand over the bits that were written, each once and in order. `pending_bits` shows just the rest.
+
+**Reading**
+- A read or a peek with a valid width succeeds exactly when enough bits are left, and returns what the next bits hold. A read moves by just that width, and one that fails leaves the reader as it was.
+- A subreader covers just the bits that it was given. No read, skip or rewind moves it outside them, and no bit outside them affects a value that it reads.
+- A slice of a bit string has just the bits in its range, and `to_bytes` returns a string's bits, padded with zeros.
+
+**Panics**
+- No input, width or count makes a `Reader`'s method, `Bits.slice` or `Bits.to_bytes` panic.
+- Nor does a `Writer` panic when it writes, aligns, reserves, fills or hands over bytes, so long as neither the stream nor what the call adds is over 32 TiB. A negative width for `reserve`, or a boundary below 1 for a reader or a writer, is checked at run time and is a panic.
+
+The proofs assume the claims of Stet's standard library and of its package `big`, and say nothing about running out of memory.
 
 ## What's only tested
 
-The proofs are about positions, limits and refusals. The values of the bits are only tested: that fields and spliced strings read back exactly, that a fill changes no other bit, that bytes are handed over in order, and that a subreader's neighbors don't leak into its values. The tests compare the package with a plain version that goes one bit at a time, for every width up to 64 at every alignment in both orders, and on generated lists of calls. Which big numbers fit a field is only tested too. The writer, `Bits` and `wide` keep some run-time checks on their own arithmetic, and a negative width for `reserve` or a boundary below 1 is a panic.
+- That core/layout.stet describes the intended format. The tests compare the package with examples that were worked by hand, and with a separate plain version, for every width up to 64 at every alignment and on generated lists of calls.
+- That the functions of `wide` don't panic. What's proved of them is about the calls that return or are refused, and they keep run-time checks on their own arithmetic.
+- Which error a refused call fails with, the numbers in it and its message, and how a `Bits` is printed.
+- That another writer's gap is told apart from an open one by its place, its width and its history.
+- That a stream whose bytes are taken needs only a small buffer.
 
 ## Speed
 

@@ -64,7 +64,7 @@ These hold for every width and alignment, in both orders. The claims are written
 - A number that's written, or put in a gap, reads back exactly from the bytes that the writer hands over, whatever calls come before it and after it. That covers signed, unsigned and big numbers. A bit string reads back in the same sequence, even from the other order.
 
 **Writing**
-- A number is accepted exactly when it fits its field or its open gap, and that's at most 64 bits wide unless the call is one of `wide`'s. A call that's refused changes nothing.
+- A number is accepted exactly when it fits its field, or a gap that's open or has no bits. Only the calls in `wide` take a width of over 64. A call that's refused changes nothing.
 - A write appends just its own bits, and leaves the earlier ones alone. Padding is zeros.
 - A fill changes no bit outside its gap. Filling a gap of no bits changes nothing at all.
 - A gap of one bit or more stays open until it's filled, and can't be filled again. `finish` and `pending_bits` fail exactly when one is open.

@@ -32,3 +32,15 @@ test "a boundary beyond the end leaves the position where it was" {
   reader.align()
   expect reader.position == 8
 }
+
+test "a boundary from damaged input is refused, and leaves the position where it was" {
+  var header = Writer.new(:msb_first)
+  header.write_signed(each(0, -8, Int.min_value(), (1 << 56) + 1, Int.max_value()), 64)
+  header.write_unsigned(0xab, 8)
+  bytes = header.finish()
+
+  var reader = Reader.new(bytes, :msb_first)
+  boundary = reader.read_signed(64)
+  expect reader.align(boundary) fails _
+  expect reader.read_unsigned(8) == 0xab
+}

@@ -3,7 +3,7 @@
 
 import big { Integer, Nat }
 
-import ./bitio { Bits, Gap, Order, ReadError, Reader, WriteError, Writer }
+import ./bitio { Bits, Gap, Mark, Order, ReadError, Reader, WriteError, Writer }
 import ./core/layout { signed, unpacked, unsigned }
 import ./wide
 
@@ -102,6 +102,41 @@ pub fn writer_never_panics(edit writer: Writer, call: Call) fails WriteError {
     :take_bytes => _ = writer.take_bytes()
     :finish => _ = writer.finish()
     :write(_, _) | :fill(_, _) => {}  // Calls on big numbers aren't covered.
+  }
+}
+
+// Every call of a reader that can be refused. Any number may come from the input, so each is a
+// plain Int. A parameter with a narrower type would be tested in the caller, and panic there.
+pub type ReadCall =
+  | peek_unsigned(Int)
+  | peek_signed(Int)
+  | read_unsigned(Int)
+  | read_signed(Int)
+  | read_big_unsigned(Int)
+  | read_big_signed(Int)
+  | read_bit
+  | read_bits(Int)
+  | skip(Int)
+  | align(Int)
+  | rewind(Mark)
+  | subreader(Int)
+
+pub fn reader_never_panics(edit reader: Reader, call: ReadCall) fails ReadError {
+  claim never panics
+
+  match call {
+    :peek_unsigned(width) => _ = reader.peek_unsigned(width)
+    :peek_signed(width) => _ = reader.peek_signed(width)
+    :read_unsigned(width) => _ = reader.read_unsigned(width)
+    :read_signed(width) => _ = reader.read_signed(width)
+    :read_big_unsigned(width) => _ = wide.read_unsigned(edit reader, width)
+    :read_big_signed(width) => _ = wide.read_signed(edit reader, width)
+    :read_bit => _ = reader.read_bit()
+    :read_bits(count) => _ = reader.read_bits(count)
+    :skip(count) => reader.skip(count)
+    :align(boundary) => reader.align(boundary)
+    :rewind(mark) => reader.rewind(mark)
+    :subreader(count) => _ = reader.subreader(count)
   }
 }
 

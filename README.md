@@ -45,7 +45,7 @@ With `:msb_first`, each byte is filled from its highest bit, and a field begins 
 | `read_unsigned(width)`, `read_signed(width)`, `read_bit()` | Reads a field of 0 to 64 bits. |
 | `peek_unsigned(width)`, `peek_signed(width)` | Returns the next field without moving. |
 | `read_bits(count)` | Returns the next bits as a bit string, without copying. |
-| `skip(count)`, `align(boundary = 8)` | Moves ahead, whatever the bits hold. |
+| `skip(count)`, `align(boundary = 8)` | Moves ahead, whatever the bits hold. A negative count, or a boundary below 1, is refused. |
 | `mark()`, `rewind(mark)` | Saves a position, and returns to it. |
 | `subreader(count)` | Returns a reader of just the next bits, and moves past them. It keeps its parent's positions, so it aligns as the writer did. |
 | `position`, `remaining()`, `order()` | Say where it stands. |
@@ -77,15 +77,15 @@ These hold for every width and alignment, in both orders. The claims are written
 - A slice of a bit string has just the bits in its range, and `to_bytes` returns a string's bits, padded with zeros.
 
 **Panics**
-- No input, width or count makes a `Reader`'s method, `Bits.slice` or `Bits.to_bytes` panic.
-- Nor does a `Writer` panic when it writes, aligns, reserves, fills or hands over bytes, so long as neither the stream nor what the call adds is over 32 TiB. A negative width for `reserve`, or a boundary below 1 for a reader or a writer, is checked at run time and is a panic.
+- No input, width, count or boundary makes a `Reader`'s method, a read in `wide`, `Bits.slice` or `Bits.to_bytes` panic.
+- Nor does a `Writer` panic when it writes, aligns, reserves, fills or hands over bytes, so long as neither the stream nor what the call adds is over 32 TiB. A negative width for `reserve`, or a boundary below 1 for `Writer.align`, is checked at run time and is a panic.
 
 The proofs assume the claims of Stet's standard library and of its package `big`, and say nothing about running out of memory.
 
 ## What's only tested
 
 - That core/layout.stet describes the intended format. The tests compare the package with examples that were worked by hand, and with a separate plain version, for every width up to 64 at every alignment and on generated lists of calls.
-- That the functions of `wide` don't panic. What's proved of them is about the calls that return or are refused, and they keep run-time checks on their own arithmetic.
+- That the writes and fills of `wide` don't panic. What's proved of them is about the calls that return or are refused, and they keep run-time checks on their own arithmetic.
 - Which error a refused call fails with, the numbers in it and its message, and how a `Bits` is printed.
 - That another writer's gap is told apart from an open one by its place, its width and its history.
 - That a stream whose bytes are taken needs only a small buffer.

@@ -15,7 +15,7 @@ pub const window_size = 9
 
 pub type Width = Int where 0 <= it <= max_width
 
-// A number of bits to align to. It needn't be a power of two.
+// A number of bits for a writer to align to. It needn't be a power of two.
 pub type Boundary = Size where it > 0
 
 // How many bits of its first byte come before a field.
@@ -197,9 +197,9 @@ pub inline fn to_signed(field: u64, width: Width) -> Int {
 }
 
 // Returns how many bits there are from a position up to the next multiple of the boundary.
-pub inline fn padding(position: Int, boundary: Boundary) -> Size {
-  require position >= 0
-  claim result < boundary and (position + result) % boundary == 0
+pub inline fn padding(position: Int, boundary: Int) -> Int {
+  require position >= 0, boundary > 0
+  claim 0 <= result < boundary and (position + result) % boundary == 0
 
   excess = position % boundary
   if excess == 0 { 0 } else { boundary - excess }

@@ -1,16 +1,18 @@
 // Reads fields from a string of bits. A call that fails leaves the reader where it was.
 
-// Widths and lengths often come from the input, so each is tested, and none can cause a panic.
+// Widths, lengths and boundaries often come from the input, so each is a plain Int that's tested
+// here, and none can cause a panic.
 must not panic
 
 import ./bits { Bits }
-import ./fields { Boundary, Order }
+import ./fields { Order }
 import ./layout { signed, unpacked, unsigned }
 
 pub type ReadError =
   | too_short(wanted: Int, remaining: Int)
   | bad_width(Int)  // For a number of over 64 bits, use the module `wide`.
   | negative_count(Int)
+  | bad_boundary(Int)
   | mark_out_of_range(position: Int)
 
 ReadError is Shown {
@@ -20,6 +22,7 @@ ReadError is Shown {
         "wanted {wanted.with_noun("bit", "bits")}, with {remaining} left"
       :bad_width(width) => "this call takes a width from 0 to 64, and not {width}"
       :negative_count(count) => "can't read a count of {count}, which is negative"
+      :bad_boundary(boundary) => "can't align to a boundary of {boundary}, which is less than 1"
       :mark_out_of_range(position) => "the mark at bit {position} is outside this reader's limits"
     }
   }
@@ -125,13 +128,13 @@ pub inline fn Reader.skip(edit self, count: Int) fails ReadError {
 }
 
 // Moves to the next multiple of the boundary, unless it's at one. The padding may hold any bits.
-pub inline fn Reader.align(edit self, boundary: Boundary = 8) fails ReadError {
-  spec count = fields.padding(old @position, boundary)
-
-  claim succeeds == (count <= (old self).remaining())
-  claim @has_advanced(old self, if succeeds { count } else { 0 })
+pub inline fn Reader.align(edit self, boundary: Int = 8) fails ReadError {
+  claim succeeds
+    == (boundary > 0 and fields.padding(old @position, boundary) <= (old self).remaining())
+  claim @has_advanced(old self, if succeeds { fields.padding(old @position, boundary) } else { 0 })
   claim if succeeds { @position % boundary == 0 }
 
+  if boundary <= 0 { fail :bad_boundary(boundary) }
   @skip(fields.padding(@position, boundary))
 }
 

@@ -41,6 +41,11 @@ test "a boundary from damaged input is refused, and leaves the position where it
 
   var reader = Reader.new(bytes, :msb_first)
   boundary = reader.read_signed(64)
-  expect reader.align(boundary) fails _
+  if boundary > 0 {
+    expect reader.align(boundary) fails :too_short(_, 8)
+  } else {
+    expect reader.align(boundary) fails :bad_boundary(boundary)
+  }
+
   expect reader.read_unsigned(8) == 0xab
 }

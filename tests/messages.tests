@@ -4,6 +4,7 @@ test "each failure says what went wrong" {
   expect "{ReadError.too_short(1, 0)}" == "wanted 1 bit, with 0 left"
   expect "{ReadError.bad_width(65)}" == "this call takes a width from 0 to 64, and not 65"
   expect "{ReadError.negative_count(-2)}" == "can't read a count of -2, which is negative"
+  expect "{ReadError.bad_boundary(0)}" == "can't align to a boundary of 0, which is less than 1"
   expect "{ReadError.mark_out_of_range(3)}" == "the mark at bit 3 is outside this reader's limits"
 
   expect "{WriteError.too_wide(9, 8)}" == "the value needs 9 bits, but its field has 8"

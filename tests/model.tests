@@ -8,6 +8,7 @@ import ./plain
 type AnyWidth = Int where -1 <= it <= 65
 type Count = Int where 0 <= it <= 150
 type Boundary = Int where 1 <= it <= 40
+type AnyBoundary = Int where -2 <= it <= 40
 
 // A shift makes values of every size likely. A pick chooses one of the gaps so far, open or not.
 type Shift = Int where 0 <= it < 64
@@ -163,7 +164,7 @@ type ReadStep =
   | signed(AnyWidth)
   | bits(Count)
   | skip(Int)
-  | align(Boundary)
+  | align(AnyBoundary)
   | mark
   | rewind(pick: u8)
   | enter_subreader(Count)
@@ -210,6 +211,7 @@ test "a reader agrees with a plain list of bits" (
       } else {
         expect reader.skip(count) fails _
       }
+      :align(boundary) if boundary < 1 => { expect reader.align(boundary) fails :bad_boundary(_) }
       :align(boundary) => {
         var count = 0
         while (model.position + count) % boundary != 0 { count += 1 }

@@ -12,7 +12,7 @@ pub type Value = unsigned(u64) | signed(Int) | big_unsigned(Nat) | big_signed(In
 
 // Every call that changes a writer.
 pub type Call =
-  | write(Value, width: Size)
+  | write(Value, width: Int)
   | write_bit(Bool)
   | write_bits(Bits)
   | write_bytes([u8])
@@ -91,6 +91,7 @@ pub fn writer_never_panics(edit writer: Writer, call: Call) fails WriteError {
   match call {
     :write(:unsigned(number), width) => writer.write_unsigned(number, width)
     :write(:signed(number), width) => writer.write_signed(number, width)
+    :write(big_number, width) => if width <= max_bits { write(edit writer, big_number, width) }
     :write_bit(bit) => writer.write_bit(bit)
     :write_bits(bits) => if bits.size <= max_bits { writer.write_bits(bits) }
     :write_bytes(bytes) => if 8 * bytes.size <= max_bits { writer.write_bytes(bytes) }
@@ -98,10 +99,10 @@ pub fn writer_never_panics(edit writer: Writer, call: Call) fails WriteError {
     :reserve(width) => if width <= max_bits { _ = writer.reserve(width) }
     :fill(gap, :unsigned(number)) => writer.fill_unsigned(gap, number)
     :fill(gap, :signed(number)) => writer.fill_signed(gap, number)
+    :fill(gap, big_number) => if gap.width <= max_bits { fill(edit writer, gap, big_number) }
     :fill_bits(gap, bits) => writer.fill_bits(gap, bits)
     :take_bytes => _ = writer.take_bytes()
     :finish => _ = writer.finish()
-    :write(_, _) | :fill(_, _) => {}  // Calls on big numbers aren't covered.
   }
 }
 
@@ -223,7 +224,7 @@ spec fn holds(field: [Bool], order: Order, value: Value) -> Bool {
   }
 }
 
-fn write(edit writer: Writer, value: Value, width: Size) fails WriteError {
+fn write(edit writer: Writer, value: Value, width: Int) fails WriteError {
   claim if succeeds {
     writer.has_appended(old writer, width) and holds(writer.newest(width), writer.order(), value)
   } else {

@@ -78,14 +78,13 @@ These hold for every width and alignment, in both orders. The claims are written
 
 **Panics**
 - No input, width, count or boundary makes a `Reader`'s method, a read in `wide`, `Bits.slice` or `Bits.to_bytes` panic.
-- Nor does a `Writer` panic when it writes, aligns, reserves, fills or hands over bytes, so long as neither the stream nor what the call adds is over 32 TiB. A negative width for `reserve`, or a boundary below 1 for `Writer.align`, is checked at run time and is a panic.
+- Nor does a `Writer` panic when it writes, aligns, reserves, fills or hands over bytes, by its own methods or through `wide`, so long as neither the stream nor what the call adds or fills is over 32 TiB. A negative width for `reserve`, or a boundary below 1 for `Writer.align`, is checked at run time and is a panic.
 
 The proofs assume the claims of Stet's standard library and of its package `big`, and say nothing about running out of memory.
 
 ## What's only tested
 
 - That core/layout.stet describes the intended format. The tests compare the package with examples that were worked by hand, and with a separate plain version, for every width up to 64 at every alignment and on generated lists of calls.
-- That the writes and fills of `wide` don't panic. What's proved of them is about the calls that return or are refused, and they keep run-time checks on their own arithmetic.
 - Which error a refused call fails with, the numbers in it and its message, and how a `Bits` is printed.
 - That another writer's gap is told apart from an open one by its place, its width and its history.
 - That a stream whose bytes are taken needs only a small buffer.

@@ -91,7 +91,6 @@ pub fn writer_never_panics(edit writer: Writer, call: Call) fails WriteError {
   match call {
     :write(:unsigned(number), width) => writer.write_unsigned(number, width)
     :write(:signed(number), width) => writer.write_signed(number, width)
-    :write(big_number, width) => if width <= max_bits { write(edit writer, big_number, width) }
     :write_bit(bit) => writer.write_bit(bit)
     :write_bits(bits) => if bits.size <= max_bits { writer.write_bits(bits) }
     :write_bytes(bytes) => if 8 * bytes.size <= max_bits { writer.write_bytes(bytes) }
@@ -99,10 +98,26 @@ pub fn writer_never_panics(edit writer: Writer, call: Call) fails WriteError {
     :reserve(width) => if width <= max_bits { _ = writer.reserve(width) }
     :fill(gap, :unsigned(number)) => writer.fill_unsigned(gap, number)
     :fill(gap, :signed(number)) => writer.fill_signed(gap, number)
-    :fill(gap, big_number) => if gap.width <= max_bits { fill(edit writer, gap, big_number) }
     :fill_bits(gap, bits) => writer.fill_bits(gap, bits)
     :take_bytes => _ = writer.take_bytes()
     :finish => _ = writer.finish()
+    :write(_, _) | :fill(_, _) => {}  // The next law covers big numbers.
+  }
+}
+
+// This is a law of its own only because one proof of both is slow.
+pub fn wide_never_panics(edit writer: Writer, call: Call) fails WriteError {
+  require writer.position() <= max_bits
+  claim never panics
+
+  match call {
+    :write(_, width) if width > max_bits => {}
+    :write(:big_unsigned(number), width) => wide.write_unsigned(edit writer, number, width)
+    :write(:big_signed(number), width) => wide.write_signed(edit writer, number, width)
+    :fill(gap, _) if gap.width > max_bits => {}
+    :fill(gap, :big_unsigned(number)) => wide.fill_unsigned(edit writer, gap, number)
+    :fill(gap, :big_signed(number)) => wide.fill_signed(edit writer, gap, number)
+    else => {}
   }
 }
 

@@ -9,7 +9,7 @@ import ./bitio { Bits, Gap, Order, ReadError, Reader, WriteError, Writer }
 import ./core/layout { as_signed, is_signed_of, is_unsigned_of, signed, unpacked, unsigned }
 import ./core/numbers
 
-pub fn write_unsigned(edit writer: Writer, value: Nat, width: Size) fails WriteError {
+pub fn write_unsigned(edit writer: Writer, value: Nat, width: Int) fails WriteError {
   claim succeeds == is_unsigned_of(value.value(), width)
   claim if succeeds {
     unsigned(writer.newest(width), writer.order()) == value.value()
@@ -21,11 +21,12 @@ pub fn write_unsigned(edit writer: Writer, value: Nat, width: Size) fails WriteE
     identical(writer, old writer)
   }
 
+  if width < 0 { fail :negative_width(width) }
   bytes = field_bytes(value, width, writer.order())
   writer.write_bits(field_bits(bytes, width, writer.order()))
 }
 
-pub fn write_signed(edit writer: Writer, value: Integer, width: Size) fails WriteError {
+pub fn write_signed(edit writer: Writer, value: Integer, width: Int) fails WriteError {
   claim succeeds == is_signed_of(value.value(), width)
   claim if succeeds {
     signed(writer.newest(width), writer.order()) == value.value()
@@ -37,6 +38,7 @@ pub fn write_signed(edit writer: Writer, value: Integer, width: Size) fails Writ
     identical(writer, old writer)
   }
 
+  if width < 0 { fail :negative_width(width) }
   write_unsigned(edit writer, from_signed(value, width), width)
 }
 
@@ -103,6 +105,7 @@ fn field_bytes(value: Nat, width: Size, order: Order) -> List<u8> fails WriteErr
 
   proof numbers.bit_size_fits(value.value(), width)
   if value.bit_length() > width { fail :too_wide(value.bit_length(), width) }
+  proof numbers.fits_bytes(value.value(), width, width.ceil_div(8))
   bytes = value.padded_bytes(width.ceil_div(8)) else panic("the value fits its width")
   if order == :msb_first { bytes } else { bytes.reversed() }
 }

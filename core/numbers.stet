@@ -85,3 +85,19 @@ pub proof fn bit_size_fits(value: Int, width: Int) {
 
   if width > 0 { bit_size_fits(value / 2, width - 1) }
 }
+
+// A number that fits a field also fits the bytes that hold that field.
+pub proof fn fits_bytes(value: Int, width: Int, byte_count: Int) {
+  require 0 <= width <= 8 * byte_count, value < 1 << width
+  claim value < pow256(byte_count)
+
+  pow256_is_shift(byte_count)
+}
+
+proof fn pow256_is_shift(exponent: Int) {
+  require 0 <= exponent
+  claim pow256(exponent) == 1 << (8 * exponent)
+  decreases exponent
+
+  if exponent > 0 { pow256_is_shift(exponent - 1) }
+}

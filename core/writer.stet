@@ -10,6 +10,7 @@ import ./words { word_bits }
 pub type WriteError =
   | too_wide(needed: Int, width: Int)
   | bad_width(Int)                     // For a number of over 64 bits, use the module `wide`.
+  | negative_width(Int)                // The calls in `wide` have no upper limit.
   | wrong_size(size: Int, width: Int)  // A bit string has to fill its gap exactly.
   | gap_not_open(position: Int)
   | unfilled_gap(position: Int)
@@ -20,6 +21,7 @@ WriteError is Shown {
       :too_wide(needed, width) =>
         "the value needs {needed.with_noun("bit", "bits")}, but its field has {width}"
       :bad_width(width) => "this call takes a width from 0 to 64, and not {width}"
+      :negative_width(width) => "can't write a field of {width} bits, which is negative"
       :wrong_size(size, width) =>
         "a string of {size.with_noun("bit", "bits")} can't fill a gap of {width}"
       :gap_not_open(position) =>

@@ -132,10 +132,12 @@ test "a narrow gap accepts just the big numbers that it would accept as small on
 
 test "a negative width is refused, as it is for a small number" {
   width = each(-1, -8, Int.min_value())
+  unsigned = Nat.from_u64(each(0, 1))
+  signed = Integer.from_int(each(-1, 0, 1))
   var writer = Writer.new(:msb_first)
   writer.write_unsigned(0b101, 3)
   expect writer.write_unsigned(0, width) fails :bad_width(width)
-  expect wide.write_unsigned(edit writer, Nat.from_u64(each(0, 1)), width) fails _
-  expect wide.write_signed(edit writer, Integer.from_int(each(-1, 0, 1)), width) fails _
+  expect wide.write_unsigned(edit writer, unsigned, width) fails :negative_width(width)
+  expect wide.write_signed(edit writer, signed, width) fails :negative_width(width)
   expect writer.finish() == [0b101_00000]
 }

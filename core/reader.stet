@@ -54,7 +54,12 @@ pub fn Reader.of_bits(input: Bits) -> Reader {
 pub fn Reader.order(self) -> Order { @input.order }
 
 // Returns how many bits are left to read.
-pub fn Reader.remaining(self) -> Int { @end - @position }
+pub fn Reader.remaining(self) -> Int {
+  // The other claims say when a read succeeds in terms of this, so they'd share a mistake in it.
+  claim result == @unread().size
+
+  @end - @position
+}
 
 // Returns the next field, of up to 64 bits, without moving past it.
 pub inline fn Reader.peek_unsigned(self, width: Int) -> u64 fails ReadError {

@@ -70,6 +70,7 @@ These hold for every width and alignment, in both orders. The claims are written
 - A gap of one bit or more stays open until it's filled, and can't be filled again. `finish` and `pending_bits` fail exactly when one is open.
 - No byte is handed over while it overlaps an unfilled gap, and `take_bytes` stops only at an open gap or an incomplete byte.
 - `take_bytes` and `finish` hand over the bits that were written, each once and in order. `pending_bits` shows just the rest.
+- After `take_bytes`, the writer's buffer has at most 9 KB more than twice the bytes that are still held back. That counts the bytes in use. Its allocation stays at the largest size that it has reached.
 
 **Reading**
 - A read or a peek with a valid width succeeds exactly when enough bits are left, and returns what the next bits hold. A read moves by just that width, and one that fails leaves the reader as it was.
@@ -87,7 +88,6 @@ The proofs assume the claims of Stet's standard library and of its package `big`
 - That core/layout.stet describes the intended format. The tests compare the package with examples that were worked by hand, and with a separate plain version, for every width up to 64 at every alignment and on generated lists of calls.
 - Which error a refused call fails with, the numbers in it and its message, and how a `Bits` is printed.
 - That another writer's gap is told apart from an open one by its place, its width and its history.
-- That a stream whose bytes are taken needs only a small buffer.
 
 ## Speed
 

@@ -14,6 +14,7 @@ const max_spare_bytes = 4096
 // `proved require` on `append`, which every program that imports this package would have to prove.
 pub type Buffer { bytes: List<u8>, pub readonly size: Int, pub readonly order: Order }
   where 0 <= size and (size >> 3) + window_size <= bytes.size
+  claim @bytes.size <= @size / 8 + window_size + max_spare_bytes
 
 pub fn Buffer.new(order: Order) -> Buffer {
   claim result.is_clean()
@@ -45,7 +46,7 @@ pub inline fn Buffer.append_zeros(edit self, count: Size) {
 }
 
 fn grow(edit bytes: List<u8>, needed: Int) {
-  claim bytes.size >= needed
+  claim needed <= bytes.size <= max(old bytes.size, needed + max_spare_bytes)
   claim bytes == old bytes + repeated_byte(0, bytes.size - old bytes.size)
 
   bytes.grow_to(needed + min(needed, max_spare_bytes), 0)
@@ -101,6 +102,9 @@ pub fn Buffer.drop_if_cheap(edit self, byte_count: Size) -> Bool {
   // The bytes that are left are the ones that were moved.
   claim if result { @bytes.size <= byte_count }
 
+  // Either way, the unwanted bytes are then less than half of the buffer.
+  claim result or 2 * byte_count < @bytes.size
+
   if 2 * byte_count < @bytes.size { return false }
   @size -= 8 * byte_count
   @bytes.remove_range(0, byte_count)
@@ -114,6 +118,9 @@ pub spec fn Buffer.list(self) -> [Bool] {
 
   unpacked(@bytes, @order)[..@size]
 }
+
+// Returns how many bytes the buffer keeps, including the spare ones.
+pub spec fn Buffer.kept_bytes(self) -> Int { @bytes.size }
 
 pub spec fn Buffer.is_clean(self) -> Bool {
   are_zero(unpacked(@bytes, @order), @size, 8 * @bytes.size)

@@ -198,6 +198,9 @@ pub fn Writer.take_bytes(edit self) -> List<u8> {
   claim @released_bytes == @position() / 8
     or any gap: Gap { @is_open(gap) and gap.position / 8 == @released_bytes }
 
+  // The bytes that were handed over don't pile up, however long the stream is.
+  claim @buffer.kept_bytes() <= 2 * (@held().size / 8) + 9000
+
   end = (@gaps.first()?.position else @position()) / 8
   finished = copy @buffer.whole_bytes()[@released_bytes - @dropped_bytes..end - @dropped_bytes]
   @released_bytes = end

@@ -27,3 +27,11 @@ test "gaps and alignment work far into a stream" {
   writer.fill_unsigned(gap, 0xbc)
   expect writer.take_bytes() == [0xab, 0xc0]
 }
+
+test "a large burst leaves the buffer once it's taken" {
+  var writer = Writer.new(:msb_first)
+  writer.write_bytes(List.filled(100_000, u8(0xff)))
+  writer.write_unsigned(0b101, 3)
+  expect writer.take_bytes().size == 100_000 and writer.buffer.size == 3
+  expect writer.finish() == [0b101_00000]
+}

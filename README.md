@@ -54,7 +54,7 @@ A bit string is a `Bits`, which borrows its bytes. `Bits.new(bytes, order)` make
 
 For a number of more than 64 bits, `import local/bitio/wide`. It has `write_`, `fill_` and `read_` functions for a `big.Nat` or a `big.Integer` of any width, as in `wide.read_unsigned(edit reader, 128)`.
 
-Use a gap only with the writer that reserved it, and a mark only on the input that it came from. A gap doesn't know its writer, so another writer's is refused except in two cases. One that happens to match an open gap exactly fills that gap. One of no bits is accepted by any writer, and filling it changes nothing.
+Use a gap only with the writer that reserved it, and a mark only on the input that it came from. A gap doesn't know its writer, so another writer's is refused except in two cases. One that happens to match an open gap exactly fills that gap. One of no bits is accepted by any writer, and filling it changes nothing. A mark is just a position, and the reader from `Reader.of_bits` has an input of its own, so use `subreader` to share marks with a parent.
 
 ## What's proved
 

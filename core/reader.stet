@@ -43,7 +43,8 @@ pub fn Reader.new(bytes: [u8], order: Order) -> Reader {
   Reader.of_bits(Bits.new(bytes, order))
 }
 
-// Returns a reader whose positions, and so its alignment, count from the first of these bits.
+// Returns a reader whose positions, and so its alignment and its marks, count from the first of
+// these bits.
 pub fn Reader.of_bits(input: Bits) -> Reader {
   claim result.position == 0 and result.remaining() == input.size
   claim result.unread() == input.list() and result.order() == input.order

@@ -134,7 +134,7 @@ pub fn Writer.reserve(edit self, width: Size) -> Gap {
   gap
 }
 
-// Whether the gap is one of this writer's, and is waiting to be filled.
+// Whether the gap is waiting to be filled. Another writer's gap counts if it matches an open one.
 pub fn Writer.is_open(self, gap: Gap) -> Bool { @gaps.is_open(gap) }
 
 // Fills a gap of up to 64 bits. If the value is refused, the gap stays open.

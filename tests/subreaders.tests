@@ -72,3 +72,14 @@ test "the bits around a subreader don't leak into it" {
     expect child.peek_unsigned(count) == 0 and child.peek_signed(count) == 0
   }
 }
+
+// NOTES.md asks the owner whether this should be refused.
+test "a mark from another input is taken as a position in this one" {
+  var outer = Reader.new([0x12, 0x34, 0x56], :msb_first)
+  outer.skip(4)
+  at_the_2 = outer.mark()
+  var inner = Reader.of_bits(outer.read_bits(16))
+
+  inner.rewind(at_the_2)
+  expect inner.position == 4 and inner.read_unsigned(4) == 3
+}

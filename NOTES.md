@@ -1,13 +1,7 @@
 # Notes
 
 ## Open questions
-- **Should each writer have an identity, so that another writer's gap is always refused?** Two writers that begin alike, such as with a 16-bit length, make the same gap. Passing one's gap to the other fills that writer's own, and releases its bytes. If both are swapped, nothing ever fails. An identity has to come from outside: either the caller names each writer, or `Writer.new` uses `Random`, which every importing program would have to grant.
-- **Should a mark from another input be refused?** It's taken as a position in this one. That includes a parent's mark in `Reader.of_bits(parent.read_bits(n))`, which lands on a different bit from the one that was marked. A mark could record where its string begins, which would catch that case, but not a mark from other bytes.
-- **Should `reserve` and `Writer.align` refuse a bad number?** A negative width or a boundary below 1 is a panic there, since those numbers are normally the program's own. Refusing them would make two calls that can't fail today into ones that can.
-- **Should a writer give back memory after a burst?** One that has held 100 MB keeps that much until it's dropped. Shrinking it would cost a new allocation for each burst.
-- **Does a subreader align from its own start, or from its parent's?** SPEC.md doesn't say. It keeps its parent's positions, because a writer that reserves a length and then writes a padded body aligns from the start of the stream, and that has to read back. `Reader.of_bits(reader.read_bits(n))` counts from its own start, for a body that was written apart and spliced in.
-- **What does it mean to splice a bit string of the other order?** Its bits keep their sequence, so the first one that a reader of the string would see is the first one written. A number inside it therefore reads back mirrored.
-- **Should another writer's gap of no bits be refused?** It's accepted, and changes nothing. A writer keeps no record of such a gap, so it can't tell its own from another's. Refusing it would take an identity for each writer, or a record of every empty gap for as long as the stream lasts.
+None.
 
 ## Rules that must always hold
 1. A field reads back exactly as it was written, at any alignment and in either bit order.
@@ -17,9 +11,29 @@
 5. A gap is filled only once, and filling it changes no other bit.
 6. A read that runs short leaves the position where it was, and no input makes a reader panic.
 7. A subreader never sees a bit outside its limits.
+8. A code reads back as the value written, in just the number of bits predicted, at any alignment, in either order, whatever follows it.
+9. A call on a code that's refused, short or damaged changes nothing, and no input, parameter or table makes one panic.
 
 ## Other rules
-- A gap of no bits is never open. It holds nothing back, needn't be filled, and accepts an empty value any number of times, from any writer.
+- A gap of no bits is never open. It holds nothing back, needn't be filled, and accepts an empty value any number of times, from any writer, even one that didn't reserve it.
+- A writer has no identity. Two that begin alike make the same gap, and each takes the other's as its own.
+- A mark from another input is taken as a position in this one. So a parent's mark in `Reader.of_bits(parent.read_bits(n))` lands on a different bit from the one that was marked.
+- A negative width for `reserve`, or a boundary below 1 for `Writer.align`, is a panic, since those numbers are normally the program's own.
+- A writer keeps its largest allocation until it's dropped.
+- A subreader aligns by its parent's positions, as the writer did. For a body that was written apart and spliced in, `Reader.of_bits(reader.read_bits(n))` counts from its own start.
+- A bit string that's spliced from the other order keeps its sequence, so a number inside it reads back mirrored.
 - A writer can go on after `finish`, from the next whole byte.
 - `rewind` also goes forward, to a mark that was made before an earlier rewind. A reader and its subreaders accept each other's marks within their own limits.
 - A peek beyond the end fails, as a read does. It isn't padded with zeros.
+
+### Codes
+- Unary, Rice and Exp-Golomb codes hold any unsigned 64-bit value, and the last two have signed forms. A k outside 0 to 63 is refused everywhere, whatever the value or the input.
+- A write is refused if the code's opening run would be over 2^32 bits. A read has no such limit.
+- A number code that's cut off is too short, even if its run already shows that its value can't fit. Only a whole one is damaged.
+- A prefix table's codes are canonical, and their highest bit goes first in both orders. Symbols are 0 to 65,535, and lengths are 1 to 32, or 0 for an unused symbol.
+- A table is refused for a symbol or a length that's out of range, a symbol that's listed twice, or more codes than there's room for. It may leave room unused, or be empty.
+- An unused symbol still counts as listed. So the pairs (4, 0), (4, 2) are refused, and so is a list of over 65,536 lengths, even if the extra ones are 0.
+- Writing a symbol that has no code is refused.
+- Where the bits left hold no whole prefix code, a read is too short if some code begins with all of them, and otherwise damaged.
+- When a code is too short, the error's `wanted` is the fewest bits that it could take.
+- Asking for a code's size is refused just where writing it would be.

@@ -6,6 +6,7 @@
 pub module
 
 import ./core/bits
+import ./core/codes
 import ./core/fields
 import ./core/gaps
 import ./core/reader
@@ -22,3 +23,5 @@ pub type ReadError = reader.ReadError
 pub type Writer = writer.Writer
 pub type Gap = gaps.Gap
 pub type WriteError = writer.WriteError
+
+pub type NumberCode = codes.NumberCode

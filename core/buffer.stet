@@ -45,6 +45,15 @@ pub inline fn Buffer.append_zeros(edit self, count: Size) {
   @size = size
 }
 
+pub fn Buffer.append_ones(edit self, count: Size) {
+  var left = count
+  while left > 0 {
+    width = min(left, fields.max_width)
+    @append(fields.ones(width), width)
+    left -= width
+  }
+}
+
 fn grow(edit bytes: List<u8>, needed: Int) {
   claim needed <= bytes.size <= max(old bytes.size, needed + max_spare_bytes)
   claim bytes == old bytes + repeated_byte(0, bytes.size - old bytes.size)

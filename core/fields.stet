@@ -30,6 +30,9 @@ fn make_masks() -> [u64; max_width + 1] {
   table
 }
 
+// Returns the field whose bits are all set.
+pub inline fn ones(width: Width) -> u64 { masks[width] }
+
 // Returns the unsigned field that begins at this bit of the bytes.
 pub inline fn load(bytes: [u8], position: Int, width: Width, order: Order) -> u64 {
   require 0 <= position, position + width <= 8 * bytes.size

@@ -2,6 +2,7 @@
 
 import ./bits { Bits }
 import ./buffer { Buffer }
+import ./codes { NumberCode, Parts }
 import ./fields { Boundary, Order }
 import ./gaps { Gap, Gaps }
 import ./layout { are_zero, is_signed_of, is_unsigned_of, signed, unpacked, unsigned, zeros }
@@ -14,6 +15,8 @@ pub type WriteError =
   | wrong_size(size: Int, width: Int)  // A bit string has to fill its gap exactly.
   | gap_not_open(position: Int)
   | unfilled_gap(position: Int)
+  | bad_k(Int)
+  | run_too_long(run: u64)
 
 WriteError is Shown {
   fn text(self) -> Text {
@@ -27,6 +30,8 @@ WriteError is Shown {
       :gap_not_open(position) =>
         "the gap at bit {position} is already filled, or is another writer's"
       :unfilled_gap(position) => "the gap at bit {position} hasn't been filled"
+      :bad_k(k) => "a code takes a k from 0 to 63, and not {k}"
+      :run_too_long(run) => "the code would open with a run of {run} bits, and the limit is 2^32"
     }
   }
 }
@@ -90,6 +95,18 @@ pub inline fn Writer.write_bit(edit self, bit: Bool) {
   claim @has_appended(old self, 1) and @newest(1) == [bit]
 
   @buffer.append(u64(bit), 1)
+}
+
+// Appends a number in unary, Rice or Exp-Golomb. It's refused if the code would open with a run of
+// over 2^32 bits.
+pub inline fn Writer.write_code(edit self, value: u64, code: NumberCode) fails WriteError {
+  @write_parts(code.parts(value), code.run_bit())
+}
+
+inline fn Writer.write_parts(edit self, parts: Parts, run_bit: Bool) {
+  if run_bit { @buffer.append_ones(parts.run) } else { @buffer.append_zeros(parts.run) }
+  @buffer.append(u64(not run_bit), 1)
+  @buffer.append(parts.field, parts.width)
 }
 
 // Splices in a bit string. Its bits keep their sequence, even if its order isn't this writer's.

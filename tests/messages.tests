@@ -14,4 +14,7 @@ test "each failure says what went wrong" {
   expect "{WriteError.unfilled_gap(9)}" == "the gap at bit 9 hasn't been filled"
   expect "{WriteError.gap_not_open(9)}"
     == "the gap at bit 9 is already filled, or is another writer's"
+  expect "{WriteError.bad_k(64)}" == "a code takes a k from 0 to 63, and not 64"
+  expect "{WriteError.run_too_long(5_000_000_000)}"
+    == "the code would open with a run of 5000000000 bits, and the limit is 2^32"
 }

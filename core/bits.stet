@@ -78,6 +78,21 @@ inline fn Bits.field_for(self, position: Int, width: Width, order: Order) -> u64
   if order == @order { field } else { fields.mirrored(field, width) }
 }
 
+// Counts the bits from start on that equal this one, up to the first that doesn't, or the end.
+internal inline fn Bits.run_length(self, start: Int, end: Int, bit: Bool) -> Int {
+  require 0 <= start <= end <= @size
+
+  var position = start
+  while position < end {
+    width = min(end - position, fields.max_width)
+    count = fields.run_length(@field(position, width), width, bit, @order)
+    position += count
+    if count < width { break }
+  }
+
+  position - start
+}
+
 // Writes these bits over some that are zero, and leaves those around them alone.
 internal fn Bits.copy_to(self, edit target: [u8], position: Int, order: Order) {
   require 0 <= position, ((position + @size) >> 3) + window_size <= target.size

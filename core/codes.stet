@@ -47,3 +47,16 @@ internal inline fn NumberCode.parts(self, value: u64) -> Parts fails WriteError 
   if run > max_run { fail :run_too_long(run) }
   Parts { run: Int(run), field: value - (run << k), width: k }
 }
+
+// Returns the width of the field that follows a run of this length.
+internal inline fn NumberCode.field_width(self, run: Int) -> Int {
+  if self is :exp_golomb(k) { run + k } else { @k() }
+}
+
+// Returns the number that a run and its field stand for.
+internal inline fn NumberCode.number(self, run: Int, field: u64) -> i128 {
+  require @is_valid(), 0 <= run, @field_width(run) <= fields.max_width
+
+  multiple = if self is :exp_golomb(_) { fields.ones(run) } else { u64(run) }
+  i128(multiple) * (u64(1) << @k()) + field
+}

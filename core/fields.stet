@@ -176,6 +176,15 @@ pub inline fn mirrored(value: u64, width: Width) -> u64 {
   value.reverse_bits().rotate_left(width & 63)
 }
 
+// Counts the bits that a field begins with that equal this one. The value has to fit.
+pub inline fn run_length(value: u64, width: Width, bit: Bool, order: Order) -> Int {
+  others = if bit { value ^ masks[width] } else { value }
+  match order {
+    :msb_first => width - others.bit_width()
+    :lsb_first => min(others.trailing_zeros(), width)
+  }
+}
+
 pub inline fn fits_unsigned(value: u64, width: Width) -> Bool {
   claim result == is_unsigned_of(value, width)
 

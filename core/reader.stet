@@ -5,15 +5,18 @@
 must not panic
 
 import ./bits { Bits }
+import ./codes { NumberCode }
 import ./fields { Order }
 import ./layout { signed, unpacked, unsigned }
 
 pub type ReadError =
-  | too_short(wanted: Int, remaining: Int)
-  | bad_width(Int)  // For a number of over 64 bits, use the module `wide`.
+  | too_short(wanted: Int, remaining: Int)  // For a code, `wanted` is the least that it could take.
+  | bad_width(Int)                          // For a number of over 64 bits, use the module `wide`.
   | negative_count(Int)
   | bad_boundary(Int)
   | mark_out_of_range(position: Int)
+  | bad_k(Int)
+  | damaged(position: Int)  // The code that begins here is wrong, whatever bits come after it.
 
 ReadError is Shown {
   fn text(self) -> Text {
@@ -24,6 +27,8 @@ ReadError is Shown {
       :negative_count(count) => "can't read a count of {count}, which is negative"
       :bad_boundary(boundary) => "can't align to a boundary of {boundary}, which is less than 1"
       :mark_out_of_range(position) => "the mark at bit {position} is outside this reader's limits"
+      :bad_k(k) => "a code takes a k from 0 to 63, and not {k}"
+      :damaged(position) => "the code at bit {position} is damaged"
     }
   }
 }
@@ -109,6 +114,31 @@ pub inline fn Reader.read_bit(edit self) -> Bool fails ReadError {
   claim if succeeds { result == (old self).unread()[0] }
 
   @read_unsigned(1) == 1
+}
+
+// Returns the next number in unary, Rice or Exp-Golomb, without moving past it.
+pub inline fn Reader.peek_code(self, code: NumberCode) -> u64 fails ReadError {
+  var ahead = self
+  ahead.read_code(code)
+}
+
+// Reads a number in unary, Rice or Exp-Golomb. A whole code whose value doesn't fit is damaged.
+pub inline fn Reader.read_code(edit self, code: NumberCode) -> u64 fails ReadError {
+  (number, size) = @next_number(code)
+  value = u64.of(number) else fail :damaged(@position)
+  @position += size
+  value
+}
+
+// Returns the next code's number, which may be too large for the caller, and the code's size.
+inline fn Reader.next_number(self, code: NumberCode) -> (i128, Int) fails ReadError {
+  if not code.is_valid() { fail :bad_k(code.k()) }
+  run = @input.run_length(@position, @end, code.run_bit())
+  width = code.field_width(run)
+  size = run + 1 + width
+  @check_available(size)
+  if width > fields.max_width { fail :damaged(@position) }
+  (code.number(run, @input.field(@position + run + 1, width)), size)
 }
 
 // Reads any number of bits, without copying them.

@@ -6,6 +6,8 @@ test "each failure says what went wrong" {
   expect "{ReadError.negative_count(-2)}" == "can't read a count of -2, which is negative"
   expect "{ReadError.bad_boundary(0)}" == "can't align to a boundary of 0, which is less than 1"
   expect "{ReadError.mark_out_of_range(3)}" == "the mark at bit 3 is outside this reader's limits"
+  expect "{ReadError.bad_k(-1)}" == "a code takes a k from 0 to 63, and not -1"
+  expect "{ReadError.damaged(7)}" == "the code at bit 7 is damaged"
 
   expect "{WriteError.too_wide(9, 8)}" == "the value needs 9 bits, but its field has 8"
   expect "{WriteError.bad_width(-1)}" == "this call takes a width from 0 to 64, and not -1"

@@ -1,8 +1,10 @@
-import bitio { NumberCode, Order, Writer }
+import bitio { NumberCode, Order, Reader, Writer }
+import codec
 import ./plain
-import ./plain_codes { number_bits, power }
+import ./plain_codes { number_bits, ones, power, zeros }
 
-// Compares one code with the plain version, between other bits that are all `filler`.
+// Compares one code with the plain version, between other bits that are all `filler`, and reads it
+// back.
 fn check_code(value: u64, code: NumberCode, order: Order, offset: Int, filler: Bool) {
   bits = number_bits(value, code, order)
   expect code.size_of(value) == bits.size
@@ -13,6 +15,20 @@ fn check_code(value: u64, code: NumberCode, order: Order, offset: Int, filler: B
   for _ in 0..9 { writer.write_bit(filler) }
   bytes = writer.finish()
   expect bytes == plain.pack(List.filled(offset, filler) + bits + List.filled(9, filler), order)
+
+  var reader = Reader.new(bytes, order)
+  reader.skip(offset)
+  start = reader.mark()
+  expect reader.peek_code(code) == value and reader.read_code(code) == value
+  expect reader.position == offset + bits.size
+
+  // It needs all of its own bits, and no others.
+  reader.rewind(start)
+  expect reader.subreader(bits.size).peek_code(code) == value
+  reader.rewind(start)
+  var cut = reader.subreader(bits.size - 1)
+  expect cut.read_code(code) fails :too_short(bits.size, bits.size - 1)
+  expect cut.position == offset
 }
 
 test "unary matches the plain version, for runs of several words at every alignment" {
@@ -75,4 +91,76 @@ test "a bad k is refused everywhere" {
   expect code.size_of(0) fails :bad_k(k)
   expect writer.write_code(0, code) fails :bad_k(k)
   expect writer.position() == 0
+
+  bytes = each(List<u8>(), plain.noise(20))
+  var reader = Reader.new(bytes, :msb_first)
+  expect reader.peek_code(code) fails :bad_k(k)
+  expect reader.read_code(code) fails :bad_k(k)
+  expect reader.position == 0
+}
+
+// Checks that a code is damaged when it's whole, and too short wherever it's cut off.
+fn check_damaged(bits: [Bool], code: NumberCode, order: Order) {
+  bytes = plain.pack(bits, order)
+  for size in 0..=bits.size {
+    var reader = Reader.new(bytes, order).subreader(size)
+    if size < bits.size {
+      expect reader.read_code(code) fails :too_short(_, size)
+    } else {
+      expect reader.peek_code(code) fails :damaged(0)
+      expect reader.read_code(code) fails :damaged(0)
+    }
+
+    expect reader.position == 0
+  }
+}
+
+test "a number that doesn't fit is damaged only once its code is whole" {
+  order = each(Order.all)
+  for k in [0, 1, 31, 63] {
+    for number in [power(64), power(65) - power(k) - 1, power(65) - power(k), power(100)] {
+      check_damaged(number_bits(number, :exp_golomb(k), order), :exp_golomb(k), order)
+    }
+  }
+
+  for k in [57, 62, 63] {
+    check_damaged(number_bits(power(64), :rice(k), order), :rice(k), order)
+  }
+
+  check_damaged(zeros(200) + ones(201), :exp_golomb(0), order)
+}
+
+test "a run that reaches the end is too short, by at least the rest of its code" {
+  bytes = List.filled(20, u8(0))
+  reader = Reader.new(bytes, each(Order.all))
+  expect reader.peek_code(:unary_of_zeros) fails :too_short(161, 160)
+  expect reader.peek_code(:rice(3)) fails :too_short(164, 160)
+  expect reader.peek_code(:exp_golomb(3)) fails :too_short(324, 160)
+  expect Reader.new([0xff], :msb_first).peek_code(:unary_of_ones) fails :too_short(9, 8)
+  expect Reader.new([], :msb_first).peek_code(:unary_of_ones) fails :too_short(1, 0)
+}
+
+test "codes behind an open gap, and inside a subreader" {
+  (order, expected) = each((Order.msb_first, "0b29c0"), (Order.lsb_first, "0b8c06"))
+  var writer = Writer.new(order)
+  length = writer.reserve(8)
+  writer.write_code(4, :exp_golomb(0))
+  writer.write_code(22, :rice(3))
+  expect writer.take_bytes() == []
+  expect writer.position() - length.end() == 11
+  writer.fill_unsigned(length, 11)
+  bytes = writer.finish()
+  expect codec.hex(bytes) == expected
+
+  var reader = Reader.new(bytes, order)
+  expect reader.read_unsigned(8) == 11
+  start = reader.mark()
+  var body = reader.subreader(11)
+  expect body.read_code(:exp_golomb(0)) == 4 and body.read_code(:rice(3)) == 22
+
+  reader.rewind(start)
+  var cut = reader.subreader(10)
+  expect cut.read_code(:exp_golomb(0)) == 4
+  expect cut.read_code(:rice(3)) fails :too_short(6, 5)
+  expect cut.remaining() == 5
 }

@@ -4,20 +4,19 @@
 import bitio { NumberCode, Order }
 import ./plain
 
-// Turns text such as "0110" into bits.
-pub fn bits(digits: Str) -> List<Bool> { digits.bytes.map(digit => digit == '1') }
+pub fn zeros(count: Int) -> List<Bool> { List.filled(count, false) }
+pub fn ones(count: Int) -> List<Bool> { List.filled(count, true) }
 
 pub fn number_bits(number: i128, code: NumberCode, order: Order) -> List<Bool> {
   match code {
-    :unary_of_zeros => List.filled(Int(number), false) + [true]
-    :unary_of_ones => List.filled(Int(number), true) + [false]
-    :rice(k) =>
-      List.filled(Int(number / power(k)), false) + [true] + plain.field(number % power(k), k, order)
+    :unary_of_zeros => zeros(Int(number)) + [true]
+    :unary_of_ones => ones(Int(number)) + [false]
+    :rice(k) => zeros(Int(number / power(k))) + [true] + plain.field(number % power(k), k, order)
     :exp_golomb(k) => {
       sum = number + power(k)
       var m = 0
       while power(m + 1) <= sum { m += 1 }
-      List.filled(m - k, false) + [true] + plain.field(sum, m, order)
+      zeros(m - k) + [true] + plain.field(sum, m, order)
     }
   }
 }

@@ -25,3 +25,4 @@ pub type Gap = gaps.Gap
 pub type WriteError = writer.WriteError
 
 pub type NumberCode = codes.NumberCode
+pub type SignedCode = codes.SignedCode

@@ -13,6 +13,10 @@ const max_run = 1 << 32
 // A k often comes from the input, so it's a plain Int, and a call refuses one outside 0 to 63.
 pub type NumberCode = unary_of_zeros | unary_of_ones | rice(k: Int) | exp_golomb(k: Int)
 
+// The signed form of Rice codes 0, -1, 1, -2, 2… as 0, 1, 2, 3, 4…, as FLAC does. That of
+// Exp-Golomb codes 0, 1, -1, 2, -2… as those, as H.264 does.
+pub type SignedCode = rice(k: Int) | exp_golomb(k: Int)
+
 // One code, ready to write.
 internal data Parts { run: Size, field: u64, width: Width }
 
@@ -20,6 +24,9 @@ internal inline fn Parts.size(self) -> Int { @run + 1 + @width }
 
 // Returns how many bits the value would take. It fails just where a write would.
 pub inline fn NumberCode.size_of(self, value: u64) -> Int fails WriteError { @parts(value).size() }
+
+// Returns how many bits the value would take. It fails just where a write would.
+pub inline fn SignedCode.size_of(self, value: Int) -> Int fails WriteError { @parts(value).size() }
 
 // Returns the code's k, which is 0 for unary.
 internal inline fn NumberCode.k(self) -> Int {
@@ -34,18 +41,21 @@ internal inline fn NumberCode.is_valid(self) -> Bool { 0 <= @k() <= max_k }
 // Returns the bit that the opening run is made of.
 internal inline fn NumberCode.run_bit(self) -> Bool { self is :unary_of_ones }
 
-internal inline fn NumberCode.parts(self, value: u64) -> Parts fails WriteError {
+// The number can be as large as 2^64, which is what signed Exp-Golomb makes of -2^63.
+internal inline fn NumberCode.parts(self, number: i128) -> Parts fails WriteError {
+  require 0 <= number <= i128(u64.max_value()) + Int(self is :exp_golomb(_))
+
   k = @k()
   if not @is_valid() { fail :bad_k(k) }
   if self is :exp_golomb(_) {
-    sum = i128(value) + (u64(1) << k)
+    sum = number + (u64(1) << k)
     width = if sum > u64.max_value() { 64 } else { u64(sum).bit_width() - 1 }
     return Parts { run: width - k, field: u64(sum - (i128(1) << width)), width }
   }
 
-  run = value >> k
+  run = u64(number) >> k
   if run > max_run { fail :run_too_long(run) }
-  Parts { run: Int(run), field: value - (run << k), width: k }
+  Parts { run: Int(run), field: u64(number) - (run << k), width: k }
 }
 
 // Returns the width of the field that follows a run of this length.
@@ -59,4 +69,31 @@ internal inline fn NumberCode.number(self, run: Int, field: u64) -> i128 {
 
   multiple = if self is :exp_golomb(_) { fields.ones(run) } else { u64(run) }
   i128(multiple) * (u64(1) << @k()) + field
+}
+
+internal inline fn SignedCode.unsigned(self) -> NumberCode {
+  match self {
+    :rice(k) => :rice(k)
+    :exp_golomb(k) => :exp_golomb(k)
+  }
+}
+
+internal inline fn SignedCode.parts(self, value: Int) -> Parts fails WriteError {
+  double = 2 * i128(value)
+  @unsigned().parts(match self {
+    :rice(_) => if value < 0 { -double - 1 } else { double }
+    :exp_golomb(_) => if value > 0 { double - 1 } else { -double }
+  })
+}
+
+// Returns the value that a number stands for, or none if that doesn't fit.
+internal inline fn SignedCode.value(self, number: i128) -> Int? {
+  require 0 <= number
+
+  half = number >> 1
+  is_odd = number & 1 == 1
+  Int.of(match self {
+    :rice(_) => if is_odd { -half - 1 } else { half }
+    :exp_golomb(_) => if is_odd { half + 1 } else { -half }
+  })
 }

@@ -5,7 +5,7 @@
 must not panic
 
 import ./bits { Bits }
-import ./codes { NumberCode }
+import ./codes { NumberCode, SignedCode }
 import ./fields { Order }
 import ./layout { signed, unpacked, unsigned }
 
@@ -122,10 +122,24 @@ pub inline fn Reader.peek_code(self, code: NumberCode) -> u64 fails ReadError {
   ahead.read_code(code)
 }
 
+// Returns the next number in the signed form of Rice or Exp-Golomb, without moving past it.
+pub inline fn Reader.peek_signed_code(self, code: SignedCode) -> Int fails ReadError {
+  var ahead = self
+  ahead.read_signed_code(code)
+}
+
 // Reads a number in unary, Rice or Exp-Golomb. A whole code whose value doesn't fit is damaged.
 pub inline fn Reader.read_code(edit self, code: NumberCode) -> u64 fails ReadError {
   (number, size) = @next_number(code)
   value = u64.of(number) else fail :damaged(@position)
+  @position += size
+  value
+}
+
+// Reads a number in the signed form of Rice or Exp-Golomb.
+pub inline fn Reader.read_signed_code(edit self, code: SignedCode) -> Int fails ReadError {
+  (number, size) = @next_number(code.unsigned())
+  value = code.value(number) else fail :damaged(@position)
   @position += size
   value
 }

@@ -2,7 +2,7 @@
 
 import ./bits { Bits }
 import ./buffer { Buffer }
-import ./codes { NumberCode, Parts }
+import ./codes { NumberCode, Parts, SignedCode }
 import ./fields { Boundary, Order }
 import ./gaps { Gap, Gaps }
 import ./layout { are_zero, is_signed_of, is_unsigned_of, signed, unpacked, unsigned, zeros }
@@ -101,6 +101,11 @@ pub inline fn Writer.write_bit(edit self, bit: Bool) {
 // over 2^32 bits.
 pub inline fn Writer.write_code(edit self, value: u64, code: NumberCode) fails WriteError {
   @write_parts(code.parts(value), code.run_bit())
+}
+
+// Appends a number in the signed form of Rice or Exp-Golomb, with the same limit on its run.
+pub inline fn Writer.write_signed_code(edit self, value: Int, code: SignedCode) fails WriteError {
+  @write_parts(code.parts(value), false)
 }
 
 inline fn Writer.write_parts(edit self, parts: Parts, run_bit: Bool) {

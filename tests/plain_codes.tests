@@ -1,7 +1,7 @@
 // A plain version of the variable-length codes, for the other tests to compare with. Like
 // plain.tests, it keeps one Bool for each bit, and calls nothing of the package's.
 
-import bitio { NumberCode, Order }
+import bitio { NumberCode, Order, SignedCode }
 import ./plain
 
 pub fn zeros(count: Int) -> List<Bool> { List.filled(count, false) }
@@ -18,6 +18,14 @@ pub fn number_bits(number: i128, code: NumberCode, order: Order) -> List<Bool> {
       while power(m + 1) <= sum { m += 1 }
       zeros(m - k) + [true] + plain.field(sum, m, order)
     }
+  }
+}
+
+pub fn signed_bits(value: i128, code: SignedCode, order: Order) -> List<Bool> {
+  magnitude = if value < 0 { -value } else { value }
+  match code {
+    :rice(k) => number_bits(2 * magnitude - Int(value < 0), :rice(k), order)
+    :exp_golomb(k) => number_bits(2 * magnitude - Int(value > 0), :exp_golomb(k), order)
   }
 }
 

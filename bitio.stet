@@ -9,6 +9,7 @@ import ./core/bits
 import ./core/codes
 import ./core/fields
 import ./core/gaps
+import ./core/prefix
 import ./core/reader
 import ./core/writer
 
@@ -26,3 +27,5 @@ pub type WriteError = writer.WriteError
 
 pub type NumberCode = codes.NumberCode
 pub type SignedCode = codes.SignedCode
+pub type PrefixTable = prefix.PrefixTable
+pub type TableError = prefix.TableError

@@ -6,6 +6,7 @@ import ./codes { NumberCode, Parts, SignedCode }
 import ./fields { Boundary, Order }
 import ./gaps { Gap, Gaps }
 import ./layout { are_zero, is_signed_of, is_unsigned_of, signed, unpacked, unsigned, zeros }
+import ./prefix { PrefixTable }
 import ./words { word_bits }
 
 pub type WriteError =
@@ -17,6 +18,7 @@ pub type WriteError =
   | unfilled_gap(position: Int)
   | bad_k(Int)
   | run_too_long(run: u64)
+  | no_code(symbol: Int)
 
 WriteError is Shown {
   fn text(self) -> Text {
@@ -32,6 +34,7 @@ WriteError is Shown {
       :unfilled_gap(position) => "the gap at bit {position} hasn't been filled"
       :bad_k(k) => "a code takes a k from 0 to 63, and not {k}"
       :run_too_long(run) => "the code would open with a run of {run} bits, and the limit is 2^32"
+      :no_code(symbol) => "the table has no code for symbol {symbol}"
     }
   }
 }
@@ -112,6 +115,18 @@ inline fn Writer.write_parts(edit self, parts: Parts, run_bit: Bool) {
   if run_bit { @buffer.append_ones(parts.run) } else { @buffer.append_zeros(parts.run) }
   @buffer.append(u64(not run_bit), 1)
   @buffer.append(parts.field, parts.width)
+}
+
+// Appends a symbol's prefix code. Its highest bit goes first, in both orders.
+pub inline fn Writer.write_symbol(edit self, symbol: Int, table: PrefixTable) fails WriteError {
+  entry = table.entry_for(symbol)
+  field = if @order() == :msb_first {
+    entry.code()
+  } else {
+    fields.mirrored(entry.code(), entry.length)
+  }
+
+  @buffer.append(field, entry.length)
 }
 
 // Splices in a bit string. Its bits keep their sequence, even if its order isn't this writer's.

@@ -1,4 +1,4 @@
-import bitio { ReadError, WriteError }
+import bitio { ReadError, TableError, WriteError }
 
 test "each failure says what went wrong" {
   expect "{ReadError.too_short(1, 0)}" == "wanted 1 bit, with 0 left"
@@ -19,4 +19,11 @@ test "each failure says what went wrong" {
   expect "{WriteError.bad_k(64)}" == "a code takes a k from 0 to 63, and not 64"
   expect "{WriteError.run_too_long(5_000_000_000)}"
     == "the code would open with a run of 5000000000 bits, and the limit is 2^32"
+  expect "{WriteError.no_code(5)}" == "the table has no code for symbol 5"
+
+  expect "{TableError.bad_symbol(-1)}" == "a table takes symbols from 0 to 65535, and not -1"
+  expect "{TableError.bad_length(2, 33)}"
+    == "a table takes lengths from 0 to 32, but symbol 2 has 33"
+  expect "{TableError.repeated_symbol(4)}" == "symbol 4 is listed twice"
+  expect "{TableError.too_many_codes}" == "there are more codes than their lengths have room for"
 }

@@ -30,3 +30,25 @@ pub fn signed_bits(value: i128, code: SignedCode, order: Order) -> List<Bool> {
 }
 
 pub fn power(exponent: Int) -> i128 { i128(1) << exponent }
+
+pub data Code { symbol: Int, bits: List<Bool> }
+
+// Returns the canonical codes, or none if the table should be refused.
+pub fn table(pairs: [(Int, Int)]) -> List<Code>? {
+  for (symbol, length) in pairs {
+    if not (0 <= symbol <= 65_535 and 0 <= length <= 32) { return none }
+    if pairs.count(other => other.0 == symbol) > 1 { return none }
+  }
+
+  var codes = List<Code>(), next = i128(0)
+  for length in 1..=32 {
+    next *= 2
+    for (symbol, _) in pairs.filter(pair => pair.1 == length) {
+      if next >= power(length) { return none }
+      codes.push(Code { symbol, bits: plain.field(next, length, :msb_first) })
+      next += 1
+    }
+  }
+
+  codes
+}

@@ -1,0 +1,96 @@
+import bitio { Order, PrefixTable, Writer }
+import codec
+import ./plain
+import ./plain_codes
+
+fn code_of(symbol: Int, table: PrefixTable) -> Text {
+  var writer = Writer.new(:lsb_first)
+  writer.write_symbol(symbol, table)
+  "{writer.pending_bits()}"
+}
+
+test "a table from lengths, worked by hand" {
+  table = PrefixTable.of_lengths([3, 3, 3, 3, 3, 2, 4, 4])
+  codes = List.filled_by(8, symbol => code_of(symbol, table))
+  expect codes == ["010", "011", "100", "101", "110", "00", "1110", "1111"]
+
+  for (order, expected) in [(Order.msb_first, "f44e"), (Order.lsb_first, "2f72")] {
+    var writer = Writer.new(order)
+    for symbol in [7, 0, 5, 2, 6] { writer.write_symbol(symbol, table) }
+    bytes = writer.finish()
+    expect codec.hex(bytes) == expected
+  }
+}
+
+test "a block in DEFLATE's fixed table" {
+  lengths = List.filled(144, 8) + List.filled(112, 9) + List.filled(24, 7) + List.filled(8, 8)
+  table = PrefixTable.of_lengths(lengths)
+  var writer = Writer.new(:lsb_first)
+  writer.write_unsigned(1, 1)
+  writer.write_unsigned(1, 2)
+  for symbol in 200..=205 { writer.write_symbol(symbol, table) }
+  writer.write_symbol(256, table)
+  bytes = writer.finish()
+  expect codec.hex(bytes) == "3b71f2d4e9336701"
+}
+
+test "a table from pairs keeps their sequence, and may leave room unused" {
+  table = PrefixTable.of_pairs([(9, 2), (4, 2), (7, 3)])
+  expect [9, 4, 7].map(symbol => code_of(symbol, table)) == ["00", "01", "100"]
+
+  var writer = Writer.new(each(Order.all))
+  for symbol in [5, 10, -1, 65_536 + 9, Int.min_value(), Int.max_value()] {
+    expect table.size_of(symbol) fails :no_code(symbol)
+    expect writer.write_symbol(symbol, table) fails :no_code(symbol)
+  }
+
+  expect writer.position() == 0
+}
+
+test "a bad table is refused" {
+  expect PrefixTable.of_lengths([1, 1, 1]) fails :too_many_codes
+  expect PrefixTable.of_lengths([32, 1, 1]) fails :too_many_codes
+  expect PrefixTable.of_lengths([33]) fails :bad_length(0, 33)
+  expect PrefixTable.of_lengths([-1]) fails :bad_length(0, -1)
+  expect PrefixTable.of_lengths([1, Int.max_value()]) fails :bad_length(1, _)
+  expect PrefixTable.of_pairs([(4, 2), (4, 3)]) fails :repeated_symbol(4)
+  expect PrefixTable.of_pairs([(65_536, 1)]) fails :bad_symbol(65_536)
+  expect PrefixTable.of_pairs([(-1, 1)]) fails :bad_symbol(-1)
+}
+
+test "an unused symbol still counts as listed" {
+  expect PrefixTable.of_pairs([(4, 0), (4, 2)]) fails :repeated_symbol(4)
+  expect PrefixTable.of_pairs([(65_536, 0)]) fails :bad_symbol(65_536)
+  expect PrefixTable.of_lengths(List.filled(65_537, 0)) fails :bad_symbol(65_536)
+}
+
+test "a table may have one code, or none" {
+  single = PrefixTable.of_lengths([0, 1])
+  expect code_of(1, single) == "0"
+  expect single.size_of(0) fails :no_code(0)
+
+  empty = PrefixTable.of_lengths(each(List<Int>(), [0, 0]))
+  var writer = Writer.new(each(Order.all))
+  for symbol in 0..3 {
+    expect writer.write_symbol(symbol, empty) fails :no_code(symbol)
+  }
+}
+
+test "codes of every length match the plain version, at every alignment" {
+  order = each(Order.all)
+
+  // The lengths 32, 32, 31, 30… use all of the room.
+  pairs = List.filled_by(33, i => (65_535 - 1000 * i, min(32, 33 - i)))
+  table = PrefixTable.of_pairs(pairs)
+  expect PrefixTable.of_pairs(pairs + [(0, 32)]) fails :too_many_codes
+  for code in try plain_codes.table(pairs) {
+    expect table.size_of(code.symbol) == code.bits.size
+    for offset in 0..8 {
+      var writer = Writer.new(order)
+      writer.write_unsigned(0, offset)
+      writer.write_symbol(code.symbol, table)
+      bytes = writer.finish()
+      expect bytes == plain.pack(plain_codes.zeros(offset) + code.bits, order)
+    }
+  }
+}

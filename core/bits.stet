@@ -78,6 +78,17 @@ inline fn Bits.field_for(self, position: Int, width: Width, order: Order) -> u64
   if order == @order { field } else { fields.mirrored(field, width) }
 }
 
+// Returns some bits as the highest of a number, with the first on top whatever their order.
+internal inline fn Bits.window(self, position: Int, width: Width) -> u32 {
+  require 0 <= position, position + width <= @size, width <= 32
+
+  field = @field(position, width)
+  match @order {
+    :msb_first => u32(field << (32 - width))
+    :lsb_first => u32(field).reverse_bits()
+  }
+}
+
 // Counts the bits from start on that equal this one, up to the first that doesn't, or the end.
 internal inline fn Bits.run_length(self, start: Int, end: Int, bit: Bool) -> Int {
   require 0 <= start <= end <= @size

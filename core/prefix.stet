@@ -13,6 +13,11 @@ const max_symbol = 65_535
 internal const max_length = 32
 const window_count = 1 << max_length
 
+// A code of up to this many bits is found in one step. More would make each table slower to build.
+const hint_bits = 10
+const hint_count = 1 << hint_bits
+const hint_shift = max_length - hint_bits
+
 pub type TableError =
   | bad_symbol(Int)
   | bad_length(symbol: Int, length: Int)
@@ -49,6 +54,8 @@ pub type PrefixTable {
   entries: List<Entry>,
   // For each symbol up to the largest that's used, the index of its entry.
   places: List<u16?>,
+  // For each way that a window can begin, the index of the entry to search from.
+  hints: List<u16>,
 }
 
 // Builds a table from the lengths of the symbols 0, 1, 2…, where 0 means unused.
@@ -64,7 +71,7 @@ pub fn PrefixTable.of_pairs(pairs: [(Int, Int)]) -> PrefixTable fails TableError
   var used = pairs.filter(pair => pair.1 > 0)
   used.sort_by_int(pair => pair.1)
   entries = assign_codes(used)
-  PrefixTable { places: find_places(entries), entries }
+  PrefixTable { places: find_places(entries), hints: find_hints(entries), entries }
 }
 
 fn check_pairs(pairs: [(Int, Int)]) fails TableError {
@@ -101,6 +108,19 @@ fn find_places(entries: [Entry]) -> List<u16?> {
   places
 }
 
+fn find_hints(entries: [Entry]) -> List<u16> {
+  var hints = List.filled(hint_count, u16(0)), index = 0
+  for prefix in 0..hint_count {
+    while index + 1 < entries.size and entries[index + 1].start <= prefix << hint_shift {
+      index += 1
+    }
+
+    hints[prefix] = u16(index)
+  }
+
+  hints
+}
+
 // Returns how many bits the symbol would take. It fails just where a write would.
 pub inline fn PrefixTable.size_of(self, symbol: Int) -> Int fails WriteError {
   @entry_for(symbol).length
@@ -109,4 +129,19 @@ pub inline fn PrefixTable.size_of(self, symbol: Int) -> Int fails WriteError {
 internal inline fn PrefixTable.entry_for(self, symbol: Int) -> Entry fails WriteError {
   some(some(index)) = @places.get(symbol) else fail :no_code(symbol)
   @entries[index]
+}
+
+// Returns the code that a window begins with, if there is one.
+internal inline fn PrefixTable.entry_at(self, window: u32) -> Entry? {
+  var index = Int(@hints[window >> hint_shift])
+  while index < @entries.size {
+    // No later code has a larger range, so this never skips too many. It lands on the right code or
+    // on a longer one than this, so there's at most one step for each length.
+    entry = @entries[index]
+    skipped = Int(window - entry.start) >> entry.spare_bits()
+    if skipped == 0 { return entry }
+    index += skipped
+  }
+
+  none
 }

@@ -8,6 +8,7 @@ import ./bits { Bits }
 import ./codes { NumberCode, SignedCode }
 import ./fields { Order }
 import ./layout { signed, unpacked, unsigned }
+import ./prefix { PrefixTable }
 
 pub type ReadError =
   | too_short(wanted: Int, remaining: Int)  // For a code, `wanted` is the least that it could take.
@@ -153,6 +154,23 @@ inline fn Reader.next_number(self, code: NumberCode) -> (i128, Int) fails ReadEr
   @check_available(size)
   if width > fields.max_width { fail :damaged(@position) }
   (code.number(run, @input.field(@position + run + 1, width)), size)
+}
+
+// Returns the next prefix code's symbol, without moving past it.
+pub inline fn Reader.peek_symbol(self, table: PrefixTable) -> Int fails ReadError {
+  var ahead = self
+  ahead.read_symbol(table)
+}
+
+// Reads a prefix code, and returns its symbol. If the bits that are left hold no whole code, it's
+// too short if some code begins with them all, and otherwise damaged.
+pub inline fn Reader.read_symbol(edit self, table: PrefixTable) -> Int fails ReadError {
+  // Near the end, the window is padded with zeros. A table's unused room is all at its top, so if
+  // any code begins with the bits that are left, that finds the shortest of them.
+  window = @input.window(@position, min(@remaining(), prefix.max_length))
+  entry = table.entry_at(window) else fail :damaged(@position)
+  @skip(entry.length)
+  entry.symbol
 }
 
 // Reads any number of bits, without copying them.

@@ -1,4 +1,4 @@
-import bitio { Order, PrefixTable, Writer }
+import bitio { Order, PrefixTable, Reader, Writer }
 import codec
 import ./plain
 import ./plain_codes
@@ -7,6 +7,16 @@ fn code_of(symbol: Int, table: PrefixTable) -> Text {
   var writer = Writer.new(:lsb_first)
   writer.write_symbol(symbol, table)
   "{writer.pending_bits()}"
+}
+
+// Reads from just these bits. Ones come after them, which a read mustn't look at.
+fn read_from(digits: Str, table: PrefixTable, order: Order) -> Int {
+  bytes = plain.pack(digits.bytes.map(digit => digit == '1') + plain_codes.ones(40), order)
+  var reader = Reader.new(bytes, order).subreader(digits.size)
+  reader.read_symbol(table) catch e {
+    expect reader.position == 0
+    fail e
+  }
 }
 
 test "a table from lengths, worked by hand" {
@@ -19,6 +29,11 @@ test "a table from lengths, worked by hand" {
     for symbol in [7, 0, 5, 2, 6] { writer.write_symbol(symbol, table) }
     bytes = writer.finish()
     expect codec.hex(bytes) == expected
+
+    var reader = Reader.new(bytes, order)
+    for symbol in [7, 0, 5, 2, 6] {
+      expect reader.peek_symbol(table) == symbol and reader.read_symbol(table) == symbol
+    }
   }
 }
 
@@ -32,6 +47,12 @@ test "a block in DEFLATE's fixed table" {
   writer.write_symbol(256, table)
   bytes = writer.finish()
   expect codec.hex(bytes) == "3b71f2d4e9336701"
+
+  var reader = Reader.new(bytes, :lsb_first)
+  expect reader.read_unsigned(1) == 1 and reader.read_unsigned(2) == 1
+  for symbol in 200..=205 { expect reader.read_symbol(table) == symbol }
+  expect reader.remaining() == 7
+  expect reader.peek_symbol(table) == 256 and reader.read_symbol(table) == 256
 }
 
 test "a table from pairs keeps their sequence, and may leave room unused" {
@@ -45,6 +66,17 @@ test "a table from pairs keeps their sequence, and may leave room unused" {
   }
 
   expect writer.position() == 0
+}
+
+test "bits that hold no whole code are too short if a code begins with them, or else damaged" {
+  table = PrefixTable.of_pairs([(9, 2), (4, 2), (7, 3)])
+  order = each(Order.all)
+  expect read_from("", table, order) fails :too_short(2, 0)
+  expect read_from("1", table, order) fails :too_short(3, 1)
+  expect read_from("10", table, order) fails :too_short(3, 2)
+  expect read_from("11", table, order) fails :damaged(0)
+  expect read_from("101", table, order) fails :damaged(0)
+  expect read_from("100", table, order) == 7
 }
 
 test "a bad table is refused" {
@@ -65,14 +97,21 @@ test "an unused symbol still counts as listed" {
 }
 
 test "a table may have one code, or none" {
+  order = each(Order.all)
   single = PrefixTable.of_lengths([0, 1])
   expect code_of(1, single) == "0"
   expect single.size_of(0) fails :no_code(0)
+  expect read_from("0", single, order) == 1
+  expect read_from("1", single, order) fails :damaged(0)
 
   empty = PrefixTable.of_lengths(each(List<Int>(), [0, 0]))
-  var writer = Writer.new(each(Order.all))
+  var writer = Writer.new(order)
   for symbol in 0..3 {
     expect writer.write_symbol(symbol, empty) fails :no_code(symbol)
+  }
+
+  for digits in ["", "0", "1", "0".repeat(40)] {
+    expect read_from(digits, empty, order) fails :damaged(0)
   }
 }
 
@@ -91,6 +130,29 @@ test "codes of every length match the plain version, at every alignment" {
       writer.write_symbol(code.symbol, table)
       bytes = writer.finish()
       expect bytes == plain.pack(plain_codes.zeros(offset) + code.bits, order)
+
+      var reader = Reader.new(bytes, order)
+      reader.skip(offset)
+      var cut = copy reader
+      expect cut.subreader(code.bits.size - 1).peek_symbol(table) fails :too_short(_, _)
+      expect reader.read_symbol(table) == code.symbol
+      expect reader.position == offset + code.bits.size
     }
   }
+}
+
+test "every symbol of the largest tables reads back" {
+  order = each(Order.all)
+  shortest = each(16, 17, 32)
+
+  // The first table is full. In the others, many lengths share their first bits.
+  spread = if shortest == 17 { 16 } else { 1 }
+  table = PrefixTable.of_lengths(List.filled_by(65_536, symbol => shortest + symbol % spread))
+  var writer = Writer.new(order)
+  for symbol in 0..65_536 { writer.write_symbol(symbol, table) }
+  bytes = writer.finish()
+
+  var reader = Reader.new(bytes, order)
+  for symbol in 0..65_536 { expect reader.read_symbol(table) == symbol }
+  expect reader.remaining() == 0
 }

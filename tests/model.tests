@@ -1,8 +1,11 @@
 // Runs generated lists of calls on the package and on a plain model of SPEC.md, and compares them
 // after each call.
 
-import bitio { Bits, Gap, Mark, Order, Reader, Writer }
+import bitio {
+  Bits, Gap, Mark, NumberCode, Order, PrefixTable, ReadError, Reader, SignedCode, Writer,
+}
 import ./plain
+import ./plain_codes { Answer }
 
 // These go one beyond each end of the widths that a number can have.
 type AnyWidth = Int where -1 <= it <= 65
@@ -13,9 +16,20 @@ type AnyBoundary = Int where -2 <= it <= 40
 // A shift makes values of every size likely. A pick chooses one of the gaps so far, open or not.
 type Shift = Int where 0 <= it < 64
 
+// Each of these goes one beyond each end of its range too.
+type AnyK = Int where -1 <= it <= 64
+type AnySymbol = Int where -1 <= it <= 8
+
+// This table has long and short codes, unused symbols and unused room.
+const pairs: List<(Int, Int)> = [(7, 3), (0, 1), (5, 0), (2, 3), (3, 4), (6, 32), (1, 11)]
+
 type WriteStep =
   | unsigned(value: u64, shift: Shift, width: AnyWidth)
   | signed(value: Int, shift: Shift, width: AnyWidth)
+  | unary(Count, is_of_ones: Bool)
+  | code(value: u64, shift: Shift, k: AnyK, is_rice: Bool)
+  | signed_code(value: Int, shift: Shift, k: AnyK, is_rice: Bool)
+  | symbol(AnySymbol)
   | splice(start: Count, size: Count, order: Order)
   | align(Boundary)
   | reserve(Count)
@@ -74,6 +88,8 @@ fn plain_source_bits(start: Int, size: Int, order: Order) -> List<Bool> {
 
 test "a writer agrees with a plain list of bits" (order: Order, steps: List<WriteStep>) {
   var writer = Writer.new(order), model = PlainWriter { order }, gaps = List<Gap>()
+  table = PrefixTable.of_pairs(pairs)
+  codes = try plain_codes.table(pairs)
   for step in steps {
     match step {
       :unsigned(value, shift, width) => {
@@ -91,6 +107,37 @@ test "a writer agrees with a plain list of bits" (order: Order, steps: List<Writ
         } else {
           expect writer.write_signed(value >> shift, width) fails _
         }
+      }
+      :unary(count, is_of_ones) => {
+        code: NumberCode = if is_of_ones { :unary_of_ones } else { :unary_of_zeros }
+        writer.write_code(u64(count), code)
+        model.append(plain_codes.number_bits(count, code, order))
+      }
+      :code(value, shift, k, is_rice) => {
+        code: NumberCode = if is_rice { :rice(k) } else { :exp_golomb(k) }
+        number = value >> if is_rice { rice_shift(shift, k) } else { shift }
+        if 0 <= k <= 63 {
+          writer.write_code(number, code)
+          model.append(plain_codes.number_bits(number, code, order))
+        } else {
+          expect writer.write_code(number, code) fails :bad_k(k)
+        }
+      }
+      :signed_code(value, shift, k, is_rice) => {
+        code: SignedCode = if is_rice { :rice(k) } else { :exp_golomb(k) }
+        number = value >> if is_rice { rice_shift(shift, k) } else { shift }
+        if 0 <= k <= 63 {
+          writer.write_signed_code(number, code)
+          model.append(plain_codes.signed_bits(number, code, order))
+        } else {
+          expect writer.write_signed_code(number, code) fails :bad_k(k)
+        }
+      }
+      :symbol(symbol) => if codes.first_where(code => code.symbol == symbol) is some(code) {
+        writer.write_symbol(symbol, table)
+        model.append(code.bits)
+      } else {
+        expect writer.write_symbol(symbol, table) fails :no_code(symbol)
       }
       :splice(start, size, source_order) => {
         writer.write_bits(source_bits(start, size, source_order))
@@ -155,6 +202,9 @@ test "a writer agrees with a plain list of bits" (order: Order, steps: List<Writ
   expect writer.finish() == model.take_bytes()
 }
 
+// Keeps a Rice code's run under 256 bits, since the model has a Bool for each.
+fn rice_shift(shift: Shift, k: AnyK) -> Int { max(shift, 56 - k) }
+
 fn picked<T: Copy>(items: [T], pick: u8) -> T? {
   if items.is_empty() { none } else { items[Int(pick) % items.size] }
 }
@@ -162,6 +212,7 @@ fn picked<T: Copy>(items: [T], pick: u8) -> T? {
 type ReadStep =
   | unsigned(AnyWidth)
   | signed(AnyWidth)
+  | code(CodeRead)
   | bits(Count)
   | skip(Int)
   | align(AnyBoundary)
@@ -169,6 +220,71 @@ type ReadStep =
   | rewind(pick: u8)
   | enter_subreader(Count)
   | leave_subreader
+
+type CodeRead =
+  | unary(is_of_ones: Bool)
+  | number(k: AnyK, is_rice: Bool)
+  | signed(k: AnyK, is_rice: Bool)
+  | symbol
+
+// Peeks at a code and then reads it, and returns how many bits the plain version says that takes.
+fn check_code(
+  edit reader: Reader,
+  call: CodeRead,
+  unread: [Bool],
+  table_pairs: [(Int, Int)],
+) -> Int {
+  order = reader.order()
+  (peeked, got, expected) = match call {
+    :unary(is_of_ones) => {
+      code: NumberCode = if is_of_ones { :unary_of_ones } else { :unary_of_zeros }
+      (
+        answer(() => reader.peek_code(code)),
+        answer(() => reader.read_code(code)),
+        plain_codes.read_number(unread, code, order),
+      )
+    }
+    :number(k, is_rice) => {
+      code: NumberCode = if is_rice { :rice(k) } else { :exp_golomb(k) }
+      (
+        answer(() => reader.peek_code(code)),
+        answer(() => reader.read_code(code)),
+        plain_codes.read_number(unread, code, order),
+      )
+    }
+    :signed(k, is_rice) => {
+      code: SignedCode = if is_rice { :rice(k) } else { :exp_golomb(k) }
+      (
+        answer(() => reader.peek_signed_code(code)),
+        answer(() => reader.read_signed_code(code)),
+        plain_codes.read_signed(unread, code, order),
+      )
+    }
+    :symbol => {
+      table = PrefixTable.of_pairs(table_pairs)
+      codes = plain_codes.table(table_pairs) else panic("the table should have been refused")
+      (
+        answer(() => reader.peek_symbol(table)),
+        answer(() => reader.read_symbol(table)),
+        plain_codes.read_symbol(unread, codes),
+      )
+    }
+  }
+
+  expect peeked == got and got == expected.answer
+  expected.size
+}
+
+fn answer(call: fn() -> i128 fails ReadError) -> Answer {
+  :found(call()) catch e {
+    match e {
+      :too_short(_, _) => :too_short
+      :damaged(_) => :damaged
+      :bad_k(_) => :bad_k
+      else => panic("a code can't fail with: {e}")
+    }
+  }
+}
 
 type PlainReader { start: Int, position: Int, end: Int }
 
@@ -201,6 +317,8 @@ test "a reader agrees with a plain list of bits" (
       } else {
         expect reader.read_signed(width) fails _
       }
+      :code(call) =>
+        model.position += check_code(edit reader, call, input[model.position..model.end], pairs)
       :bits(count) => if model.next(input, count) is some(bits) {
         expect reader.read_bits(count).to_bytes() == plain.pack(bits, order)
       } else {
@@ -245,5 +363,59 @@ test "a reader agrees with a plain list of bits" (
     }
 
     expect reader.position == model.position and reader.remaining() == model.end - model.position
+  }
+}
+
+// Noise seldom has a long run, so this input is made of runs.
+test "any bits give the number that the plain version finds, or the same failure" (
+  order: Order,
+  runs: List<(Bool, Count)>,
+  calls: List<CodeRead>,
+) {
+  input = runs.flat_map(((bit, count)) => List.filled(count, bit) + [not bit])
+  bytes = plain.pack(input, order)
+  var reader = Reader.new(bytes, order).subreader(input.size), position = 0
+  for call in calls {
+    position += check_code(edit reader, call, input[position..], pairs)
+    expect reader.position == position
+  }
+}
+
+type AnyLength = Int where -1 <= it <= 33
+type Length = Int where 0 <= it <= 32
+
+test "a table is refused just when the plain version's is" (drawn: List<(AnySymbol, AnyLength)>) {
+  listed = drawn.map(((symbol, length)) => (Int(symbol), Int(length)))
+  if plain_codes.table(listed) is none {
+    expect PrefixTable.of_pairs(listed) fails _
+  } else {
+    expect PrefixTable.of_pairs(listed) succeeds
+  }
+}
+
+test "any table agrees with the plain version, on each code and on what's near it" (
+  order: Order,
+  lengths: List<Length>,
+  after: List<Bool>,
+) {
+  // The symbols count down, so that their sequence isn't the one that they're listed in.
+  listed = List.filled_by(lengths.size, i => (lengths.size - i, Int(lengths[i])))
+  codes = plain_codes.table(listed) else {
+    expect PrefixTable.of_pairs(listed) fails :too_many_codes
+    return
+  }
+
+  table = PrefixTable.of_pairs(listed)
+  for code in codes {
+    var writer = Writer.new(order)
+    writer.write_symbol(code.symbol, table)
+    expect writer.finish() == plain.pack(code.bits, order)
+
+    for size in [code.bits.size, code.bits.size - 1, code.bits.size / 2] {
+      input = code.bits[..size] + after
+      bytes = plain.pack(input + plain_codes.ones(32), order)
+      var reader = Reader.new(bytes, order).subreader(input.size)
+      expect check_code(edit reader, :symbol, input, listed) == reader.position
+    }
   }
 }

@@ -52,3 +52,51 @@ pub fn table(pairs: [(Int, Int)]) -> List<Code>? {
 
   codes
 }
+
+// What a read should come to, and how far it should move.
+pub type Answer = found(i128) | too_short | damaged | bad_k
+pub data Outcome { answer: Answer, size: Int = 0 }
+
+const too_short = Outcome { answer: :too_short }
+const damaged = Outcome { answer: :damaged }
+
+pub fn read_number(bits: [Bool], code: NumberCode, order: Order) -> Outcome {
+  outcome = read_any_number(bits, code, order)
+  if outcome.answer is :found(number) and number >= power(64) { damaged } else { outcome }
+}
+
+pub fn read_signed(bits: [Bool], code: SignedCode, order: Order) -> Outcome {
+  (unsigned, odd_sign) = match code {
+    :rice(k) => (NumberCode.rice(k), -1)
+    :exp_golomb(k) => (NumberCode.exp_golomb(k), 1)
+  }
+
+  outcome = read_any_number(bits, unsigned, order)
+  :found(number) = outcome.answer else return outcome
+  value = (number + 1) / 2 * if number % 2 == 1 { odd_sign } else { -odd_sign }
+  if -power(63) <= value < power(63) {
+    Outcome { ..outcome, answer: :found(value) }
+  } else {
+    damaged
+  }
+}
+
+fn read_any_number(bits: [Bool], code: NumberCode, order: Order) -> Outcome {
+  k = if code is :rice(given) | :exp_golomb(given) { given } else { 0 }
+  if not 0 <= k <= 63 { return Outcome { answer: :bad_k } }
+  run = bits.find(code != :unary_of_ones) else return too_short
+  width = if code is :exp_golomb(_) { run + k } else { k }
+  size = run + 1 + width
+  if size > bits.size { return too_short }
+  if width > 100 { return damaged }  // An i128 might not hold it.
+  base = if code is :exp_golomb(_) { power(width) - power(k) } else { run * power(k) }
+  Outcome { answer: :found(base + plain.unsigned(bits[run + 1..size], order)), size }
+}
+
+pub fn read_symbol(bits: [Bool], codes: [Code]) -> Outcome {
+  if codes.first_where(code => bits.first_items(code.bits.size) == code.bits) is some(code) {
+    return Outcome { answer: :found(code.symbol), size: code.bits.size }
+  }
+
+  if codes.any(code => code.bits.first_items(bits.size) == bits) { too_short } else { damaged }
+}

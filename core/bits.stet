@@ -93,15 +93,17 @@ internal inline fn Bits.window(self, position: Int, width: Width) -> u32 {
 internal inline fn Bits.run_length(self, start: Int, end: Int, bit: Bool) -> Int {
   require 0 <= start <= end <= @size
 
+  // Whole words come first, since a fixed width makes them cheaper to load.
   var position = start
-  while position < end {
-    width = min(end - position, fields.max_width)
-    count = fields.run_length(@field(position, width), width, bit, @order)
-    position += count
-    if count < width { break }
+  while end - position >= 64 {
+    count = fields.run_length(@field(position, 64), 64, bit, @order)
+    if count < 64 { return position - start + count }
+    position += 64
   }
 
-  position - start
+  position
+    - start
+    + fields.run_length(@field(position, end - position), end - position, bit, @order)
 }
 
 // Writes these bits over some that are zero, and leaves those around them alone.

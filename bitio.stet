@@ -11,6 +11,7 @@ import ./core/fields
 import ./core/gaps
 import ./core/prefix
 import ./core/reader
+import ./core/write_error
 import ./core/writer
 
 pub type Order = fields.Order
@@ -23,7 +24,7 @@ pub type ReadError = reader.ReadError
 
 pub type Writer = writer.Writer
 pub type Gap = gaps.Gap
-pub type WriteError = writer.WriteError
+pub type WriteError = write_error.WriteError
 
 pub type NumberCode = codes.NumberCode
 pub type SignedCode = codes.SignedCode

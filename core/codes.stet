@@ -3,7 +3,7 @@
 must not panic
 
 import ./fields { Width }
-import ./writer { WriteError }
+import ./write_error { WriteError }
 
 const max_k = 63
 

@@ -7,7 +7,7 @@
 
 must not panic
 
-import ./writer { WriteError }
+import ./write_error { WriteError }
 
 const max_symbol = 65_535
 internal const max_length = 32

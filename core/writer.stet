@@ -8,36 +8,7 @@ import ./gaps { Gap, Gaps }
 import ./layout { are_zero, is_signed_of, is_unsigned_of, signed, unpacked, unsigned, zeros }
 import ./prefix { PrefixTable }
 import ./words { word_bits }
-
-pub type WriteError =
-  | too_wide(needed: Int, width: Int)
-  | bad_width(Int)                     // For a number of over 64 bits, use the module `wide`.
-  | negative_width(Int)                // The calls in `wide` have no upper limit.
-  | wrong_size(size: Int, width: Int)  // A bit string has to fill its gap exactly.
-  | gap_not_open(position: Int)
-  | unfilled_gap(position: Int)
-  | bad_k(Int)
-  | run_too_long(run: u64)
-  | no_code(symbol: Int)
-
-WriteError is Shown {
-  fn text(self) -> Text {
-    match self {
-      :too_wide(needed, width) =>
-        "the value needs {needed.with_noun("bit", "bits")}, but its field has {width}"
-      :bad_width(width) => "this call takes a width from 0 to 64, and not {width}"
-      :negative_width(width) => "can't write a field of {width} bits, which is negative"
-      :wrong_size(size, width) =>
-        "a string of {size.with_noun("bit", "bits")} can't fill a gap of {width}"
-      :gap_not_open(position) =>
-        "the gap at bit {position} is already filled, or is another writer's"
-      :unfilled_gap(position) => "the gap at bit {position} hasn't been filled"
-      :bad_k(k) => "a code takes a k from 0 to 63, and not {k}"
-      :run_too_long(run) => "the code would open with a run of {run} bits, and the limit is 2^32"
-      :no_code(symbol) => "the table has no code for symbol {symbol}"
-    }
-  }
-}
+import ./write_error { WriteError }
 
 pub type Writer {
   buffer: Buffer,

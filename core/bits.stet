@@ -1,5 +1,6 @@
 // A string of bits that can begin and end anywhere in some bytes.
 
+import ./code_layout
 import ./fields { Order, Width, window_size }
 import ./layout { are_zero, is_unsigned_of, replaced, unpacked, zeros, unsigned }
 import ./words { word_bits }
@@ -92,10 +93,14 @@ internal inline fn Bits.window(self, position: Int, width: Width) -> u32 {
 // Counts the bits from start on that equal this one, up to the first that doesn't, or the end.
 internal inline fn Bits.run_length(self, start: Int, end: Int, bit: Bool) -> Int {
   require 0 <= start <= end <= @size
+  claim 0 <= result <= end - start
+  claim result == code_layout.leading(@list()[start..end], bit)
 
   // Whole words come first, since a fixed width makes them cheaper to load.
   var position = start
   while end - position >= 64 {
+    invariant start <= position <= end and every i in start..position { @list()[i] == bit }
+
     count = fields.run_length(@field(position, 64), 64, bit, @order)
     if count < 64 { return position - start + count }
     position += 64

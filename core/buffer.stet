@@ -2,7 +2,7 @@
 
 import ./bits { Bits }
 import ./fields { Order, Width, window_size }
-import ./layout { are_zero, is_unsigned_of, replaced, unpacked, zeros }
+import ./layout { are_zero, is_unsigned_of, ones, replaced, unpacked, zeros }
 import ./words { word_bits }
 
 // The most bytes that are zeroed ahead of need, so that they're still in the cache when they're
@@ -46,8 +46,16 @@ pub inline fn Buffer.append_zeros(edit self, count: Size) {
 }
 
 pub fn Buffer.append_ones(edit self, count: Size) {
+  claim @size == old @size + count
+  claim if (old self).is_clean() { @is_clean() and @list() == (old self).list() + ones(count) }
+
   var left = count
   while left > 0 {
+    invariant 0 <= left <= count and @size == old @size + count - left and @order == old @order
+    invariant if (old self).is_clean() {
+      @is_clean() and @list() == (old self).list() + ones(count - left)
+    }
+
     width = min(left, fields.max_width)
     @append(fields.ones(width), width)
     left -= width

@@ -2,7 +2,12 @@
 
 must not panic
 
+import ./code_layout {
+  can_write, has_valid_k, number_for, number_of, run_for, size_for, unsigned_form, value_for,
+  width_after,
+}
 import ./fields { Width }
+import ./layout { is_unsigned_of }
 import ./write_error { WriteError }
 
 const max_k = 63
@@ -23,10 +28,22 @@ internal data Parts { run: Size, field: u64, width: Width }
 internal inline fn Parts.size(self) -> Int { @run + 1 + @width }
 
 // Returns how many bits the value would take. It fails just where a write would.
-pub inline fn NumberCode.size_of(self, value: u64) -> Int fails WriteError { @parts(value).size() }
+pub inline fn NumberCode.size_of(self, value: u64) -> Int fails WriteError {
+  claim succeeds == can_write(value, self)
+  claim if succeeds { result == size_for(value, self) }
+
+  @parts(value).size()
+}
 
 // Returns how many bits the value would take. It fails just where a write would.
-pub inline fn SignedCode.size_of(self, value: Int) -> Int fails WriteError { @parts(value).size() }
+pub inline fn SignedCode.size_of(self, value: Int) -> Int fails WriteError {
+  claim succeeds == can_write(number_for(value, self), unsigned_form(self))
+  claim if succeeds {
+    result == size_for(number_for(value, self), unsigned_form(self))
+  }
+
+  @parts(value).size()
+}
 
 // Returns the code's k, which is 0 for unary.
 internal inline fn NumberCode.k(self) -> Int {
@@ -44,6 +61,8 @@ internal inline fn NumberCode.run_bit(self) -> Bool { self is :unary_of_ones }
 // The number can be as large as 2^64, which is what signed Exp-Golomb makes of -2^63.
 internal inline fn NumberCode.parts(self, number: i128) -> Parts fails WriteError {
   require 0 <= number <= i128(u64.max_value()) + Int(self is :exp_golomb(_))
+  claim succeeds == can_write(number, self)
+  claim if succeeds { result.are_for(number, self) }
 
   k = @k()
   if not @is_valid() { fail :bad_k(k) }
@@ -60,12 +79,15 @@ internal inline fn NumberCode.parts(self, number: i128) -> Parts fails WriteErro
 
 // Returns the width of the field that follows a run of this length.
 internal inline fn NumberCode.field_width(self, run: Int) -> Int {
+  require @is_valid(), 0 <= run <= 1 << 60
+
   if self is :exp_golomb(k) { run + k } else { @k() }
 }
 
 // Returns the number that a run and its field stand for.
 internal inline fn NumberCode.number(self, run: Int, field: u64) -> i128 {
-  require @is_valid(), 0 <= run, @field_width(run) <= fields.max_width
+  require @is_valid(), 0 <= run <= 1 << 60, @field_width(run) <= fields.max_width
+  claim if is_unsigned_of(field, width_after(run, self)) { result == number_of(run, field, self) }
 
   multiple = if self is :exp_golomb(_) { fields.ones(run) } else { u64(run) }
   i128(multiple) * (u64(1) << @k()) + field
@@ -79,6 +101,9 @@ internal inline fn SignedCode.unsigned(self) -> NumberCode {
 }
 
 internal inline fn SignedCode.parts(self, value: Int) -> Parts fails WriteError {
+  claim succeeds == can_write(number_for(value, self), unsigned_form(self))
+  claim if succeeds { result.are_for(number_for(value, self), unsigned_form(self)) }
+
   double = 2 * i128(value)
   @unsigned().parts(match self {
     :rice(_) => if value < 0 { -double - 1 } else { double }
@@ -89,6 +114,8 @@ internal inline fn SignedCode.parts(self, value: Int) -> Parts fails WriteError 
 // Returns the value that a number stands for, or none if that doesn't fit.
 internal inline fn SignedCode.value(self, number: i128) -> Int? {
   require 0 <= number
+  claim (result is not none) == layout.is_signed_of(value_for(number, self), 64)
+  claim if result is some(value) { value == value_for(number, self) }
 
   half = number >> 1
   is_odd = number & 1 == 1
@@ -96,4 +123,12 @@ internal inline fn SignedCode.value(self, number: i128) -> Int? {
     :rice(_) => if is_odd { -half - 1 } else { half }
     :exp_golomb(_) => if is_odd { half + 1 } else { -half }
   })
+}
+
+internal spec fn Parts.are_for(self, number: Int, code: NumberCode) -> Bool {
+  has_valid_k(code)
+    and @run == run_for(number, code)
+    and @width == width_after(@run, code)
+    and is_unsigned_of(@field, @width)
+    and number_of(@run, @field, code) == number
 }

@@ -31,7 +31,12 @@ fn make_masks() -> [u64; max_width + 1] {
 }
 
 // Returns the field whose bits are all set.
-pub inline fn ones(width: Width) -> u64 { masks[width] }
+pub inline fn ones(width: Width) -> u64 {
+  claim result == (1 << width) - 1
+  claim every i in 0..64 { has_bit(result, i) == (i < width) } by bits
+
+  masks[width]
+}
 
 // Returns the unsigned field that begins at this bit of the bytes.
 pub inline fn load(bytes: [u8], position: Int, width: Width, order: Order) -> u64 {
@@ -176,8 +181,16 @@ pub inline fn mirrored(value: u64, width: Width) -> u64 {
   value.reverse_bits().rotate_left(width & 63)
 }
 
-// Counts the bits that a field begins with that equal this one. The value has to fit.
+// Counts the bits that a field begins with that equal this one.
 pub inline fn run_length(value: u64, width: Width, bit: Bool, order: Order) -> Int {
+  require value <= masks[width]
+  claim 0 <= result <= width
+  claim every i in 0..64 {
+    if i < result { word_bit(value, width, i, order) == bit }
+  } by bits
+
+  claim result == width or word_bit(value, width, result, order) != bit by bits
+
   others = if bit { value ^ masks[width] } else { value }
   match order {
     :msb_first => width - others.bit_width()

@@ -29,6 +29,16 @@ pub spec fn zeros(count: Int) -> [Bool] {
   range_list(0, count).map(_ => false)
 }
 
+pub spec fn ones(count: Int) -> [Bool] {
+  opaque
+
+  require 0 <= count
+  claim result.size == count
+  claim every i in 0..count { result[i] }
+
+  range_list(0, count).map(_ => true)
+}
+
 pub spec fn are_zero(bits: [Bool], start: Int, end: Int) -> Bool {
   0 <= start and end <= bits.size and every i in start..end { not bits[i] }
 }

@@ -5,9 +5,10 @@
 must not panic
 
 import ./bits { Bits }
+import ./code_layout { has_valid_k, is_whole, number_at, size_at, unsigned_form, value_for }
 import ./codes { NumberCode, SignedCode }
 import ./fields { Order }
-import ./layout { signed, unpacked, unsigned }
+import ./layout { is_signed_of, is_unsigned_of, signed, unpacked, unsigned }
 import ./prefix { PrefixTable }
 
 pub type ReadError =
@@ -119,18 +120,34 @@ pub inline fn Reader.read_bit(edit self) -> Bool fails ReadError {
 
 // Returns the next number in unary, Rice or Exp-Golomb, without moving past it.
 pub inline fn Reader.peek_code(self, code: NumberCode) -> u64 fails ReadError {
+  claim succeeds == (is_whole(@unread(), code) and is_unsigned_of(@number(code), 64))
+  claim if succeeds { result == @number(code) }
+
   var ahead = self
   ahead.read_code(code)
 }
 
 // Returns the next number in the signed form of Rice or Exp-Golomb, without moving past it.
 pub inline fn Reader.peek_signed_code(self, code: SignedCode) -> Int fails ReadError {
+  claim succeeds
+    == (is_whole(@unread(), unsigned_form(code)) and is_signed_of(@signed_number(code), 64))
+  claim if succeeds { result == @signed_number(code) }
+
   var ahead = self
   ahead.read_signed_code(code)
 }
 
 // Reads a number in unary, Rice or Exp-Golomb. A whole code whose value doesn't fit is damaged.
 pub inline fn Reader.read_code(edit self, code: NumberCode) -> u64 fails ReadError {
+  spec bits = (old self).unread()
+
+  claim succeeds == (is_whole(bits, code) and is_unsigned_of((old self).number(code), 64))
+  claim @has_advanced(old self, if succeeds { size_at(bits, code) } else { 0 })
+  claim if succeeds { result == (old self).number(code) }
+  claim (fails :bad_k(_)) == not has_valid_k(code)
+  claim (fails :too_short(_, _)) == (has_valid_k(code) and not is_whole(bits, code))
+  claim if fails and is_whole(bits, code) { fails :damaged(_) }
+
   (number, size) = @next_number(code)
   value = u64.of(number) else fail :damaged(@position)
   @position += size
@@ -139,6 +156,16 @@ pub inline fn Reader.read_code(edit self, code: NumberCode) -> u64 fails ReadErr
 
 // Reads a number in the signed form of Rice or Exp-Golomb.
 pub inline fn Reader.read_signed_code(edit self, code: SignedCode) -> Int fails ReadError {
+  spec bits = (old self).unread()
+  spec form = unsigned_form(code)
+
+  claim succeeds == (is_whole(bits, form) and is_signed_of((old self).signed_number(code), 64))
+  claim @has_advanced(old self, if succeeds { size_at(bits, form) } else { 0 })
+  claim if succeeds { result == (old self).signed_number(code) }
+  claim (fails :bad_k(_)) == not has_valid_k(form)
+  claim (fails :too_short(_, _)) == (has_valid_k(form) and not is_whole(bits, form))
+  claim if fails and is_whole(bits, form) { fails :damaged(_) }
+
   (number, size) = @next_number(code.unsigned())
   value = code.value(number) else fail :damaged(@position)
   @position += size
@@ -147,6 +174,16 @@ pub inline fn Reader.read_signed_code(edit self, code: SignedCode) -> Int fails 
 
 // Returns the next code's number, which may be too large for the caller, and the code's size.
 inline fn Reader.next_number(self, code: NumberCode) -> (i128, Int) fails ReadError {
+  claim if succeeds {
+    is_whole(@unread(), code)
+      and 0 <= result.0 == @number(code)
+      and result.1 == size_at(@unread(), code)
+  }
+
+  claim (fails :bad_k(_)) == not has_valid_k(code)
+  claim (fails :too_short(_, _)) == (has_valid_k(code) and not is_whole(@unread(), code))
+  claim if fails and is_whole(@unread(), code) { fails :damaged(_) and @number(code) > 1 << 64 }
+
   if not code.is_valid() { fail :bad_k(code.k()) }
   run = @input.run_length(@position, @end, code.run_bit())
   width = code.field_width(run)
@@ -248,6 +285,19 @@ inline fn Reader.check_available(self, count: Int) fails ReadError {
 // Returns the bits that are left. Every value that's read is claimed to depend on just these, so a
 // subreader's neighbors can't leak into it.
 pub spec fn Reader.unread(self) -> [Bool] { @input.list()[@position..@end] }
+
+// Returns the number in the next code, which has to be whole.
+pub spec fn Reader.number(self, code: NumberCode) -> Int {
+  require is_whole(@unread(), code)
+
+  number_at(@unread(), code, @order())
+}
+
+pub spec fn Reader.signed_number(self, code: SignedCode) -> Int {
+  require is_whole(@unread(), unsigned_form(code))
+
+  value_for(@number(unsigned_form(code)), code)
+}
 
 // Whether this is the earlier reader, moved on by some bits and otherwise the same.
 pub spec fn Reader.has_advanced(self, earlier: Reader, count: Int) -> Bool {

@@ -2,6 +2,7 @@
 
 import ./bits { Bits }
 import ./buffer { Buffer }
+import ./code_layout { can_write, is_code_for, leading, number_for, size_for, unsigned_form }
 import ./codes { NumberCode, Parts, SignedCode }
 import ./fields { Boundary, Order }
 import ./gaps { Gap, Gaps }
@@ -74,15 +75,34 @@ pub inline fn Writer.write_bit(edit self, bit: Bool) {
 // Appends a number in unary, Rice or Exp-Golomb. It's refused if the code would open with a run of
 // over 2^32 bits.
 pub inline fn Writer.write_code(edit self, value: u64, code: NumberCode) fails WriteError {
+  claim succeeds == can_write(value, code)
+  claim if succeeds { @has_appended_code(old self, value, code) } else { identical(self, old self) }
+
   @write_parts(code.parts(value), code.run_bit())
 }
 
 // Appends a number in the signed form of Rice or Exp-Golomb, with the same limit on its run.
 pub inline fn Writer.write_signed_code(edit self, value: Int, code: SignedCode) fails WriteError {
+  spec number = number_for(value, code)
+
+  claim succeeds == can_write(number, unsigned_form(code))
+  claim if succeeds {
+    @has_appended_code(old self, number, unsigned_form(code))
+  } else {
+    identical(self, old self)
+  }
+
   @write_parts(code.parts(value), false)
 }
 
 inline fn Writer.write_parts(edit self, parts: Parts, run_bit: Bool) {
+  require fields.fits_unsigned(parts.field, parts.width)
+  spec size = parts.run + 1 + parts.width
+
+  claim @has_appended(old self, size)
+  claim leading(@newest(size), run_bit) == parts.run
+  claim unsigned(@newest(size)[parts.run + 1..], @order()) == parts.field
+
   if run_bit { @buffer.append_ones(parts.run) } else { @buffer.append_zeros(parts.run) }
   @buffer.append(u64(not run_bit), 1)
   @buffer.append(parts.field, parts.width)
@@ -299,6 +319,13 @@ pub spec fn Writer.has_appended(self, earlier: Writer, count: Int) -> Bool {
     and identical(@gaps, earlier.gaps)
     and @order() == earlier.order()
     and @held() == earlier.held() + @newest(count)
+}
+
+// Whether what it has appended is this number's code, in the predicted number of bits.
+pub spec fn Writer.has_appended_code(self, earlier: Writer, number: Int, code: NumberCode) -> Bool {
+  can_write(number, code)
+    and @has_appended(earlier, size_for(number, code))
+    and is_code_for(@newest(size_for(number, code)), number, code, @order())
 }
 
 pub spec fn Writer.can_fill(self, gap: Gap) -> Bool { gap.width == 0 or @is_open(gap) }

@@ -82,12 +82,9 @@ inline fn Bits.field_for(self, position: Int, width: Width, order: Order) -> u64
 // Returns some bits as the highest of a number, with the first on top whatever their order.
 internal inline fn Bits.window(self, position: Int, width: Width) -> u32 {
   require 0 <= position, position + width <= @size, width <= 32
+  claim word_bits(result, 32, :msb_first) == @list()[position..position + width] + zeros(32 - width)
 
-  field = @field(position, width)
-  match @order {
-    :msb_first => u32(field << (32 - width))
-    :lsb_first => u32(field).reverse_bits()
-  }
+  fields.to_top(@field(position, width), width, @order)
 }
 
 // Counts the bits from start on that equal this one, up to the first that doesn't, or the end.

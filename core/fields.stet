@@ -181,6 +181,19 @@ pub inline fn mirrored(value: u64, width: Width) -> u64 {
   value.reverse_bits().rotate_left(width & 63)
 }
 
+// Returns a field's bits as the highest of 32, with its first on top whatever the order.
+pub inline fn to_top(value: u64, width: Width, order: Order) -> u32 {
+  require width <= 32, value <= masks[width]
+  claim every i in 0..32 {
+    has_bit(result, 31 - i) == (i < width and word_bit(value, width, i, order))
+  } by bits
+
+  match order {
+    :msb_first => u32(value << (32 - width))
+    :lsb_first => u32(value).reverse_bits()
+  }
+}
+
 // Counts the bits that a field begins with that equal this one.
 pub inline fn run_length(value: u64, width: Width, bit: Bool, order: Order) -> Int {
   require value <= masks[width]

@@ -195,6 +195,11 @@ inline fn Reader.next_number(self, code: NumberCode) -> (i128, Int) fails ReadEr
 
 // Returns the next prefix code's symbol, without moving past it.
 pub inline fn Reader.peek_symbol(self, table: PrefixTable) -> Int fails ReadError {
+  claim if succeeds { table.begins(@unread(), result) }
+  claim every symbol: Int {
+    if table.begins(@unread(), symbol) { succeeds and result == symbol }
+  }
+
   var ahead = self
   ahead.read_symbol(table)
 }
@@ -202,6 +207,21 @@ pub inline fn Reader.peek_symbol(self, table: PrefixTable) -> Int fails ReadErro
 // Reads a prefix code, and returns its symbol. If the bits that are left hold no whole code, it's
 // too short if some code begins with them all, and otherwise damaged.
 pub inline fn Reader.read_symbol(edit self, table: PrefixTable) -> Int fails ReadError {
+  spec bits = (old self).unread()
+
+  claim if succeeds { table.begins(bits, result) }
+  claim every symbol: Int {
+    if table.begins(bits, symbol) { succeeds and result == symbol }
+  }
+
+  claim @has_advanced(old self, if succeeds { table.code(result).size } else { 0 })
+  claim if fails { (fails :too_short(_, _)) or (fails :damaged(_)) }
+  claim if fails {
+    (fails :too_short(_, _)) == any symbol: Int {
+      table.has_code(symbol) and bits.is_prefix_of(table.code(symbol))
+    }
+  }
+
   // Near the end, the window is padded with zeros. A table's unused room is all at its top, so if
   // any code begins with the bits that are left, that finds the shortest of them.
   window = @input.window(@position, min(@remaining(), prefix.max_length))

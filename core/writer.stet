@@ -110,14 +110,14 @@ inline fn Writer.write_parts(edit self, parts: Parts, run_bit: Bool) {
 
 // Appends a symbol's prefix code. Its highest bit goes first, in both orders.
 pub inline fn Writer.write_symbol(edit self, symbol: Int, table: PrefixTable) fails WriteError {
-  entry = table.entry_for(symbol)
-  field = if @order() == :msb_first {
-    entry.code()
-  } else {
-    fields.mirrored(entry.code(), entry.length)
-  }
+  spec code = table.code(symbol)
 
-  @buffer.append(field, entry.length)
+  claim succeeds == table.has_code(symbol)
+  claim if succeeds { @has_appended(old self, code.size) } else { identical(self, old self) }
+  claim if succeeds { @newest(code.size) == code }
+
+  entry = table.entry_for(symbol)
+  @buffer.append(entry.field(@order()), entry.length)
 }
 
 // Splices in a bit string. Its bits keep their sequence, even if its order isn't this writer's.

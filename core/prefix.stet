@@ -79,6 +79,11 @@ pub type PrefixTable {
 
 // Builds a table from the lengths of the symbols 0, 1, 2…, where 0 means unused.
 pub fn PrefixTable.of_lengths(lengths: [Int]) -> PrefixTable fails TableError {
+  spec pairs = range_list(0, lengths.size).map(symbol => (symbol, lengths[symbol]))
+
+  claim succeeds == (are_valid(pairs) and have_room(pairs))
+  claim if succeeds { result.is_table_of(pairs) }
+
   if lengths.size > max_symbol + 1 { fail :bad_symbol(max_symbol + 1) }
   PrefixTable.of_pairs(List.filled_by(lengths.size, symbol => (symbol, lengths[symbol])))
 }
@@ -86,6 +91,9 @@ pub fn PrefixTable.of_lengths(lengths: [Int]) -> PrefixTable fails TableError {
 // Builds a table from pairs of a symbol and its length. Symbols of equal length get their codes in
 // the sequence that they're listed.
 pub fn PrefixTable.of_pairs(pairs: [(Int, Int)]) -> PrefixTable fails TableError {
+  claim succeeds == (are_valid(pairs) and have_room(pairs))
+  claim if succeeds { result.is_table_of(pairs) }
+
   check_pairs(pairs)
   proof pigeonhole_in_range(pairs, pair => pair.0, 0, max_symbol + 1)
   var used = pairs.filter(pair => pair.1 > 0)
@@ -118,6 +126,7 @@ fn check_pairs(pairs: [(Int, Int)]) fails TableError {
 fn assign_codes(pairs: [(Int, Int)]) -> List<Entry> fails TableError {
   proved require every pair in pairs { 0 <= pair.0 <= max_symbol and 1 <= pair.1 <= max_length }
   proved require pairs.sorted((a, b) => a.1 < b.1)
+  claim succeeds == have_room(pairs)
   claim if succeeds { are_canonical(result) and result.size == pairs.size }
   claim if succeeds {
     every i in 0..pairs.size {
@@ -128,6 +137,7 @@ fn assign_codes(pairs: [(Int, Int)]) -> List<Entry> fails TableError {
   var entries = List<Entry>(), start = 0
   for index, (symbol, length) in pairs {
     invariant entries.size == index and are_canonical(entries) and start == start_of(entries, index)
+    invariant start == pairs[..index].sum(pair => room(pair.1))
     invariant every i in 0..index {
       entries[i].symbol == pairs[i].0 and entries[i].length == pairs[i].1
     }
@@ -329,6 +339,28 @@ spec fn has_only_ones_of(bits: [Bool], code: [Bool]) -> Bool {
 spec fn are_valid(pairs: [(Int, Int)]) -> Bool {
   pairs.all_distinct(pair => pair.0)
     and every pair in pairs { 0 <= pair.0 <= 65_535 and 0 <= pair.1 <= 32 }
+}
+
+spec fn have_room(pairs: [(Int, Int)]) -> Bool { pairs.sum(pair => room(pair.1)) <= 1 << 32 }
+
+// Whether just the listed symbols have codes, of the listed lengths, and those of equal length are
+// in the listed sequence. Only one canonical table is like that.
+spec fn PrefixTable.is_table_of(self, pairs: [(Int, Int)]) -> Bool {
+  (every pair in pairs { @code(pair.0).size == pair.1 })
+    and (every symbol: Int {
+      if @has_code(symbol) {
+        any pair in pairs { pair.0 == symbol }
+      }
+    })
+    and every j in 0..pairs.size {
+      every i in 0..j {
+        if pairs[i].1 == pairs[j].1
+            and @place(pairs[i].0) is some(first)
+            and @place(pairs[j].0) is some(second) {
+          first < second
+        }
+      }
+    }
 }
 
 // Where one code ends, a code that's as long or longer can start.

@@ -3,16 +3,24 @@
 
 import big { Integer, Nat }
 
-import ./bitio { Bits, Gap, Mark, Order, ReadError, Reader, WriteError, Writer }
+import ./bitio {
+  Bits, Gap, Mark, NumberCode, Order, PrefixTable, ReadError, Reader, SignedCode, WriteError,
+  Writer,
+}
+import ./core/code_layout { is_code_for, number_for, unsigned_form }
 import ./core/layout { signed, unpacked, unsigned }
 import ./wide
 
 // Each kind of number that a field can hold.
 pub type Value = unsigned(u64) | signed(Int) | big_unsigned(Nat) | big_signed(Integer)
 
+// A value, and the variable-length code that it's in.
+pub type Coded = unsigned(u64, NumberCode) | signed(Int, SignedCode) | symbol(Int, PrefixTable)
+
 // Every call that changes a writer.
 pub type Call =
   | write(Value, width: Int)
+  | write_code(Coded)
   | write_bit(Bool)
   | write_bits(Bits)
   | write_bytes([u8])
@@ -80,6 +88,36 @@ pub fn bits_read_back(
   proof_only(found.list() == bits.list())
 }
 
+// A code reads back as its value, and both takes and gives back just the bits that were predicted,
+// whatever calls come before it and after it.
+pub fn code_reads_back(order: Order, before: [Call], coded: Coded, after: [Call]) -> Bool
+    fails WriteError {
+  claim if succeeds { result }
+
+  var stream = Stream.after(order, before)
+  position = stream.writer.position()
+  write_code(edit stream.writer, coded)
+  size = size_of(coded) catch _ { return false }
+  if stream.writer.position() != position + size { return false }
+  bytes = stream.finish_after(after, position, size)
+  has_code_at(bytes, order, position, coded, size)
+}
+
+// A size is refused just where the write is.
+pub fn size_is_refused_with_write(edit writer: Writer, coded: Coded) -> Bool {
+  claim result
+
+  has_size = {
+    _ = size_of(coded)
+    true
+  } catch _ {
+    false
+  }
+
+  write_code(edit writer, coded) catch _ { return not has_size }
+  has_size
+}
+
 // Past some length a position has to overflow. This one is 32 TiB.
 const max_bits = 1 << 48
 
@@ -101,7 +139,7 @@ pub fn writer_never_panics(edit writer: Writer, call: Call) fails WriteError {
     :fill_bits(gap, bits) => writer.fill_bits(gap, bits)
     :take_bytes => _ = writer.take_bytes()
     :finish => _ = writer.finish()
-    :write(_, _) | :fill(_, _) => {}  // The next law covers big numbers.
+    :write(_, _) | :fill(_, _) | :write_code(_) => {}  // The next laws cover big numbers and codes.
   }
 }
 
@@ -121,6 +159,13 @@ pub fn wide_never_panics(edit writer: Writer, call: Call) fails WriteError {
   }
 }
 
+pub fn codes_never_panic(edit writer: Writer, coded: Coded) fails WriteError {
+  require writer.position() <= max_bits
+  claim never panics
+
+  write_code(edit writer, coded)
+}
+
 // Every call of a reader that can be refused. Any number may come from the input, so each is a
 // plain Int. A parameter with a narrower type would be tested in the caller, and panic there.
 pub type ReadCall =
@@ -130,6 +175,12 @@ pub type ReadCall =
   | read_signed(Int)
   | read_big_unsigned(Int)
   | read_big_signed(Int)
+  | peek_code(NumberCode)
+  | peek_signed_code(SignedCode)
+  | peek_symbol(PrefixTable)
+  | read_code(NumberCode)
+  | read_signed_code(SignedCode)
+  | read_symbol(PrefixTable)
   | read_bit
   | read_bits(Int)
   | skip(Int)
@@ -147,6 +198,12 @@ pub fn reader_never_panics(edit reader: Reader, call: ReadCall) fails ReadError 
     :read_signed(width) => _ = reader.read_signed(width)
     :read_big_unsigned(width) => _ = wide.read_unsigned(edit reader, width)
     :read_big_signed(width) => _ = wide.read_signed(edit reader, width)
+    :peek_code(code) => _ = reader.peek_code(code)
+    :peek_signed_code(code) => _ = reader.peek_signed_code(code)
+    :peek_symbol(table) => _ = reader.peek_symbol(table)
+    :read_code(code) => _ = reader.read_code(code)
+    :read_signed_code(code) => _ = reader.read_signed_code(code)
+    :read_symbol(table) => _ = reader.read_symbol(table)
     :read_bit => _ = reader.read_bit()
     :read_bits(count) => _ = reader.read_bits(count)
     :skip(count) => reader.skip(count)
@@ -218,6 +275,7 @@ fn Stream.make(edit self, call: Call, start: Int, width: Int) fails WriteError {
 
   match call {
     :write(value, size) => write(edit @writer, value, size)
+    :write_code(coded) => write_code(edit @writer, coded)
     :write_bit(bit) => @writer.write_bit(bit)
     :write_bits(bits) => @writer.write_bits(bits)
     :write_bytes(bytes) => @writer.write_bytes(bytes)
@@ -297,4 +355,63 @@ fn bits_at(bytes: [u8], order: Order, start: Int, size: Int) -> Bits fails ReadE
   var reader = Reader.new(bytes, order)
   reader.skip(start)
   reader.read_bits(size)
+}
+
+spec fn holds_code(bits: [Bool], order: Order, coded: Coded) -> Bool {
+  match coded {
+    :unsigned(value, code) => is_code_for(bits, value, code, order)
+    :signed(value, code) => is_code_for(bits, number_for(value, code), unsigned_form(code), order)
+    :symbol(symbol, table) => table.has_code(symbol) and bits == table.code(symbol)
+  }
+}
+
+fn size_of(coded: Coded) -> Int fails WriteError {
+  match coded {
+    :unsigned(value, code) => code.size_of(value)
+    :signed(value, code) => code.size_of(value)
+    :symbol(symbol, table) => table.size_of(symbol)
+  }
+}
+
+fn write_code(edit writer: Writer, coded: Coded) fails WriteError {
+  claim if succeeds {
+    size = writer.position() - (old writer).position()
+    writer.has_appended(old writer, size) and holds_code(writer.newest(size), writer.order(), coded)
+  } else {
+    identical(writer, old writer)
+  }
+
+  match coded {
+    :unsigned(value, code) => writer.write_code(value, code)
+    :signed(value, code) => writer.write_signed_code(value, code)
+    :symbol(symbol, table) => writer.write_symbol(symbol, table)
+  }
+}
+
+fn has_code_at(bytes: [u8], order: Order, start: Int, coded: Coded, size: Size) -> Bool {
+  claim if 0 <= start <= 8 * bytes.size - size
+      and holds_code(unpacked(bytes, order)[start..start + size], order, coded) {
+    result
+  }
+
+  var reader = Reader.new(bytes, order)
+  {
+    reader.skip(start)
+    is_same = match coded {
+      :unsigned(value, code) => {
+        proof code_layout.ignores_what_follows(reader.unread(), size, code, order)
+        reader.peek_code(code) == value and reader.read_code(code) == value
+      }
+      :signed(value, code) => {
+        proof code_layout.ignores_what_follows(reader.unread(), size, unsigned_form(code), order)
+        reader.peek_signed_code(code) == value and reader.read_signed_code(code) == value
+      }
+      :symbol(symbol, table) =>
+        reader.peek_symbol(table) == symbol and reader.read_symbol(table) == symbol
+    }
+
+    is_same and reader.position == start + size
+  } catch _ {
+    false
+  }
 }

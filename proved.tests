@@ -26,3 +26,23 @@ test "the laws cover each kind of number, amid gaps and released bytes" {
   expect bits_read_back(order, before, none, bits, after) succeeds
   expect bits_read_back(order, before, gap, bits, after) succeeds
 }
+
+test "the law for codes covers each kind, amid gaps and released bytes" {
+  order = each(Order.all)
+  table = PrefixTable.of_lengths([2, 0, 1])
+  coded = each(
+    Coded.unsigned(70, :unary_of_ones),
+    :unsigned(300, :rice(6)),
+    :signed(-300, :exp_golomb(1)),
+    :symbol(0, table),
+  )
+
+  var twin = Writer.new(order)
+  twin.write_unsigned(0, 11)
+  gap = twin.reserve(19)
+  before: List<Call> = [:write(:signed(-1), 11), :reserve(19), :take_bytes]
+  after: List<Call> = [:write_code(coded), :take_bytes, :fill(gap, :signed(-1))]
+
+  expect code_reads_back(order, before, coded, after)
+  expect code_reads_back(order, before, :symbol(1, table), after) fails :no_code(1)
+}

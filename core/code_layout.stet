@@ -99,6 +99,13 @@ pub spec fn is_code_for(bits: [Bool], number: Int, code: NumberCode, order: Orde
     and number_at(bits, code, order) == number
 }
 
+pub proof fn ignores_what_follows(bits: [Bool], size: Int, code: NumberCode, order: Order) {
+  claim if 0 <= size <= bits.size and is_whole(bits[..size], code) {
+    size_at(bits, code) == size_at(bits[..size], code)
+      and number_at(bits, code, order) == number_at(bits[..size], code, order)
+  }
+}
+
 // The signed forms.
 
 pub spec fn unsigned_form(code: SignedCode) -> NumberCode {

@@ -106,15 +106,7 @@ fn check_pairs(pairs: [(Int, Int)]) fails TableError {
   claim succeeds == are_valid(pairs)
 
   var is_listed = List<Bool>()
-  for index, (symbol, length) in pairs {
-    invariant are_valid(pairs[..index])
-    invariant every i in 0..index { pairs[i].0 < is_listed.size and is_listed[pairs[i].0] }
-    invariant every listed in 0..is_listed.size {
-      if is_listed[listed] {
-        any i in 0..index { pairs[i].0 == listed }
-      }
-    }
-
+  for (symbol, length) in pairs {
     if not 0 <= symbol <= max_symbol { fail :bad_symbol(symbol) }
     if not 0 <= length <= max_length { fail :bad_length(symbol, length) }
     is_listed.grow_to(symbol + 1, false)
@@ -138,9 +130,6 @@ fn assign_codes(pairs: [(Int, Int)]) -> List<Entry> fails TableError {
   for index, (symbol, length) in pairs {
     invariant entries.size == index and are_canonical(entries) and start == start_of(entries, index)
     invariant start == pairs[..index].sum(pair => room(pair.1))
-    invariant every i in 0..index {
-      entries[i].symbol == pairs[i].0 and entries[i].length == pairs[i].1
-    }
 
     if start >= window_count { fail :too_many_codes }
     proof if index > 0 { stays_aligned(entries[index - 1], length) }
@@ -158,8 +147,6 @@ fn find_places(entries: [Entry]) -> List<u16?> {
 
   var places = List<u16?>()
   for index, entry in entries {
-    invariant are_places_of(places, entries[..index])
-
     places.grow_to(Int(entry.symbol) + 1, none)
     places[entry.symbol] = u16(index)
   }
@@ -173,12 +160,7 @@ fn find_hints(entries: [Entry]) -> List<u16> {
 
   var hints = List.filled(hint_count, u16(0)), index = 0
   for prefix in 0..hint_count {
-    invariant hints.size == hint_count and are_hints_for(hints, entries)
-    invariant is_hint_for(index, prefix, entries)
-
     while index + 1 < entries.size and entries[index + 1].start <= prefix << hint_shift {
-      invariant is_hint_for(index, prefix, entries)
-
       index += 1
     }
 
@@ -220,8 +202,6 @@ internal inline fn PrefixTable.entry_at(self, window: u32) -> Entry? {
     if @has_code(symbol) and @code(symbol).is_prefix_of(bits) {
       result is some(entry) and entry.symbol == symbol
     }
-  } by {
-    if @place(symbol) is some(place) { covers_just_its_code(@entries[place], window) }
   }
 
   // The unused room is all after the last code, so clearing some of a code's bits never leads

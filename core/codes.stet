@@ -15,6 +15,9 @@ const max_k = 63
 // The longest opening run that's written. A longer one can still be read.
 const max_run = 1 << 32
 
+// No slice of bytes has more bits than this, so no run that's read is longer.
+const max_input_bits = 8 << 56
+
 // A k often comes from the input, so it's a plain Int, and a call refuses one outside 0 to 63.
 pub type NumberCode = unary_of_zeros | unary_of_ones | rice(k: Int) | exp_golomb(k: Int)
 
@@ -79,14 +82,14 @@ internal inline fn NumberCode.parts(self, number: i128) -> Parts fails WriteErro
 
 // Returns the width of the field that follows a run of this length.
 internal inline fn NumberCode.field_width(self, run: Int) -> Int {
-  require @is_valid(), 0 <= run <= 1 << 60
+  require @is_valid(), 0 <= run <= max_input_bits
 
   if self is :exp_golomb(k) { run + k } else { @k() }
 }
 
 // Returns the number that a run and its field stand for.
 internal inline fn NumberCode.number(self, run: Int, field: u64) -> i128 {
-  require @is_valid(), 0 <= run <= 1 << 60, @field_width(run) <= fields.max_width
+  require @is_valid(), 0 <= run <= max_input_bits, @field_width(run) <= fields.max_width
   claim if is_unsigned_of(field, width_after(run, self)) { result == number_of(run, field, self) }
 
   multiple = if self is :exp_golomb(_) { fields.ones(run) } else { u64(run) }

@@ -25,15 +25,7 @@ None.
 - A writer can go on after `finish`, from the next whole byte.
 - `rewind` also goes forward, to a mark that was made before an earlier rewind. A reader and its subreaders accept each other's marks within their own limits.
 - A peek beyond the end fails, as a read does. It isn't padded with zeros.
-
-### Codes
-- Unary, Rice and Exp-Golomb codes hold any unsigned 64-bit value, and the last two have signed forms. A k outside 0 to 63 is refused everywhere, whatever the value or the input.
-- A write is refused if the code's opening run would be over 2^32 bits. A read has no such limit.
-- A number code that's cut off is too short, even if its run already shows that its value can't fit. Only a whole one is damaged.
-- A prefix table's codes are canonical, and their highest bit goes first in both orders. Symbols are 0 to 65,535, and lengths are 1 to 32, or 0 for an unused symbol.
-- A table is refused for a symbol or a length that's out of range, a symbol that's listed twice, or more codes than there's room for. It may leave room unused, or be empty.
-- An unused symbol still counts as listed. So the pairs (4, 0), (4, 2) are refused, and so is a list of over 65,536 lengths, even if the extra ones are 0.
-- Writing a symbol that has no code is refused.
-- Where the bits left hold no whole prefix code, a read is too short if some code begins with all of them, and otherwise damaged.
+- A bad k is refused before anything else, whatever the value or the input.
+- A number code that's cut off is too short, even if its run already shows that its value can't fit.
 - When a code is too short, the error's `wanted` is the fewest bits that it could take.
-- Asking for a code's size is refused just where writing it would be.
+- An unused symbol still counts as listed. So the pairs (4, 0), (4, 2) are refused, and so is a list of over 65,536 lengths, even if the extra ones are 0.

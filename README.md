@@ -1,6 +1,6 @@
 # bitio
 
-A Stet package that reads and writes fields of any bit width, in either bit order. A writer can reserve a gap for a count that isn't known yet, and hands over its bytes as soon as no gap holds them back. A reader can peek, rewind, and carve off subreaders.
+A Stet package that reads and writes fields of any bit width, in either bit order. A writer can reserve a gap for a count that isn't known yet, and hands over its bytes as soon as no gap holds them back. A reader can peek, rewind, and carve off subreaders. Both handle variable-length codes: unary, Rice, Exp-Golomb and canonical prefix codes.
 
 Add it to your project with `stet add PATH/TO/THIS/FOLDER local/bitio`, and then:
 
@@ -31,6 +31,7 @@ With `:msb_first`, each byte is filled from its highest bit, and a field begins 
 | Writer | |
 |-|-|
 | `write_unsigned(value, width)`, `write_signed(value, width)`, `write_bit(bit)` | Appends a field of 0 to 64 bits, and refuses a value that doesn't fit. |
+| `write_code(value, code)`, `write_signed_code(value, code)`, `write_symbol(symbol, table)` | Appends a [variable-length code](#variable-length-codes). |
 | `write_bits(bits)`, `write_bytes(bytes)` | Splices in a bit string or some bytes, at any alignment. |
 | `align(boundary = 8)` | Pads with zeros to a multiple of any boundary. |
 | `reserve(width)` | Appends a gap of any width, and returns its `Gap`. |
@@ -44,6 +45,8 @@ With `:msb_first`, each byte is filled from its highest bit, and a field begins 
 |-|-|
 | `read_unsigned(width)`, `read_signed(width)`, `read_bit()` | Reads a field of 0 to 64 bits. |
 | `peek_unsigned(width)`, `peek_signed(width)` | Returns the next field without moving. |
+| `read_code(code)`, `read_signed_code(code)`, `read_symbol(table)` | Reads a variable-length code. |
+| `peek_code(code)`, `peek_signed_code(code)`, `peek_symbol(table)` | Gives the same answer without moving. |
 | `read_bits(count)` | Returns the next bits as a bit string, without copying. |
 | `skip(count)`, `align(boundary = 8)` | Moves ahead, whatever the bits hold. A negative count, or a boundary below 1, is refused. |
 | `mark()`, `rewind(mark)` | Saves a position, and returns to it. |
@@ -56,12 +59,59 @@ For a number of more than 64 bits, `import local/bitio/wide`. It has `write_`, `
 
 Use a gap only with the writer that reserved it, and a mark only on the input that it came from. A gap doesn't know its writer, so another writer's is refused except in two cases. One that happens to match an open gap exactly fills that gap. One of no bits is accepted by any writer, and filling it changes nothing. A mark is just a position, and the reader from `Reader.of_bits` has an input of its own, so use `subreader` to share marks with a parent.
 
+## Variable-length codes
+
+```stet
+import local/bitio { NumberCode, PrefixTable, Reader, Writer }
+
+fn main() {
+  table = PrefixTable.of_lengths([2, 1, 3, 3])  // The codes are 10, 0, 110 and 111.
+  Console.print("{table.size_of(2)} {NumberCode.rice(3).size_of(22)}")  // 3 6
+
+  var writer = Writer.new(:lsb_first)
+  writer.write_symbol(2, table)
+  writer.write_code(22, :rice(3))
+  writer.write_signed_code(-3, :exp_golomb(0))
+  bytes = writer.finish()
+
+  var reader = Reader.new(bytes, :lsb_first)
+  symbol = reader.read_symbol(table)
+  count = reader.read_code(:rice(3))
+  Console.print("{symbol} {count} {reader.read_signed_code(:exp_golomb(0))}")  // 2 22 -3
+}
+```
+
+A `NumberCode` holds any `u64`. Its k is from 0 to 63, and any other fails with `bad_k`. A field within a code is laid out as any field is in that order.
+
+| `NumberCode` | The code for n |
+|-|-|
+| `:unary_of_zeros`, `:unary_of_ones` | n zeros and a one, or n ones and a zero. |
+| `:rice(k)` | n / 2^k zeros, rounded down, a one, and the remainder as a k-bit field. |
+| `:exp_golomb(k)` | Where n + 2^k has m + 1 binary digits: m - k zeros, a one, and that sum's lowest m bits as a field. |
+
+A `SignedCode` holds any `Int`. Its `:rice(k)` codes 0, -1, 1, -2, 2… as 0, 1, 2, 3, 4…, as FLAC does, and its `:exp_golomb(k)` codes 0, 1, -1, 2, -2… as those, as H.264 does. Writing a number fails with `run_too_long` if its code would open with a run of over 2^32 bits. Reading has no such limit.
+
+A `PrefixTable` is built once, and serves any writer or reader of either order. `PrefixTable.of_lengths(lengths)` takes the lengths of the symbols 0, 1, 2…, as in DEFLATE, and `PrefixTable.of_pairs(pairs)` takes pairs of a symbol and its length, for JPEG. Symbols are 0 to 65,535, and lengths are 1 to 32, or 0 for an unused symbol.
+- The codes are canonical. Shorter ones come first, and equal lengths go in the sequence listed. The first is all zeros, and each next is the one before plus one, with zeros appended to reach its length. A code's highest bit goes first in both orders.
+- Building fails with a `TableError` if a symbol or a length is out of range, a symbol is listed twice, or there are more codes than the lengths have room for. A table may leave room unused, or be empty.
+- Writing a symbol that has no code fails with `no_code`.
+
+A `NumberCode`, a `SignedCode` and a `PrefixTable` each have `size_of(value)`, which says how many bits a write would take, and fails just where the write would.
+
+A read needs only the code's own bits, and one that fails leaves the reader where it was.
+
+| It fails with | For a number | For a symbol |
+|-|-|-|
+| `too_short` | The bits end before the code does. | The bits left hold no whole code, but some code begins with all of them. |
+| `damaged` | The code is whole, but its value doesn't fit. | They hold no whole code, and none begins with all of them. |
+
 ## What's proved
 
-These hold for every width and alignment, in both orders. The claims are written in terms of core/layout.stet, which defines the format one bit at a time. The laws that take several calls are in proved.stet.
+These hold for every width and alignment, in both orders. The claims are written in terms of core/layout.stet, which defines the format one bit at a time, and core/code_layout.stet, which defines the number codes. The laws that take several calls are in proved.stet.
 
 **Reading back**
 - A number that's written, or put in a gap, reads back exactly from the bytes that the writer hands over, whatever calls come before it and after it. That covers signed, unsigned and big numbers. A bit string reads back in the same sequence, even from the other order.
+- So does a number code or a symbol, by a peek or a read. The write and the read each move by just the bits that `size_of` predicts.
 
 **Writing**
 - A number is accepted exactly when it fits its field, or a gap that's open or has no bits. Only the calls in `wide` take a width of over 64. A call that's refused changes nothing.
@@ -77,18 +127,38 @@ These hold for every width and alignment, in both orders. The claims are written
 - A subreader covers just the bits that it was given. No read, skip or rewind moves it outside them, and no bit outside them affects a value that it reads.
 - A slice of a bit string has just the bits in its range, and `to_bytes` returns a string's bits, padded with zeros.
 
+**Codes**
+- A number is accepted exactly when its k is valid and its run is at most 2^32 bits, and a symbol exactly when the table has a code for it. `size_of` is refused just where the write is. A write appends just its own code, and one that's refused changes nothing.
+- A table is accepted exactly when it breaks none of the rules above. Just the listed symbols then have codes, and those are the canonical ones for their lengths and their sequence.
+- A read or a peek succeeds exactly when the bits left begin with a whole code whose value fits, and returns that value. A read that fails leaves the reader as it was, and is `too_short` or `damaged` just as the table above says, unless its k is bad.
+
 **Panics**
-- No input, width, count or boundary makes a `Reader`'s method, a read in `wide`, `Bits.slice` or `Bits.to_bytes` panic.
-- Nor does a `Writer` panic when it writes, aligns, reserves, fills or hands over bytes, by its own methods or through `wide`, so long as neither the stream nor what the call adds or fills is over 32 TiB. A negative width for `reserve`, or a boundary below 1 for `Writer.align`, is checked at run time and is a panic.
+- No input, width, count, boundary, k or table makes a `Reader`'s method, a read in `wide`, `Bits.slice` or `Bits.to_bytes` panic. Nor does building a table, or `size_of`.
+- Nor does a `Writer` panic when it writes a field or a code, aligns, reserves, fills or hands over bytes, by its own methods or through `wide`, so long as neither the stream nor what the call adds or fills is over 32 TiB. A negative width for `reserve`, or a boundary below 1 for `Writer.align`, is checked at run time and is a panic.
 
 The proofs assume the claims of Stet's standard library and of its package `big`, and say nothing about running out of memory.
 
 ## What's only tested
 
-- That core/layout.stet describes the intended format. The tests compare the package with examples that were worked by hand, and with a separate plain version, for every width up to 64 at every alignment and on generated lists of calls.
-- Which error a refused call fails with, the numbers in it and its message, and how a `Bits` is printed.
+- That core/layout.stet, core/code_layout.stet and the spec functions in core/prefix.stet describe the intended format. The tests compare the package with examples that were worked by hand, and with a separate plain version, for every width up to 64 at every alignment for every k and code length, and on generated tables and lists of calls. test/longest_runs.stet tries runs of 2^32 bits and more.
+- Which error a refused call fails with, apart from a read of a code. Also the numbers in any error and its message, and how a `Bits` is printed.
 - That another writer's gap is told apart from an open one by its place, its width and its history.
 
 ## Speed
 
 Build bench/main.stet with `stet build bench/main.stet -o tmp/bench`, and run that. On one x86-64 core, with 50 million fields of random widths, a write or a read takes 2 to 5 ns. Reserving a gap, filling it and taking its bytes takes about 40 ns, with five million open at once. Splicing runs at over 1 GB a second, or about twice that between whole bytes.
+
+bench/codes.stet times the codes in the same way, with 10 million random values of each kind. It compares each read with a loop of `read_bit`, which for Rice and Exp-Golomb still reads the field in one call. The times are in ns a code, and the ranges cover both orders.
+
+| Code | Mean bits | Write | Read | Loop of single bits |
+|-|-:|-:|-:|-:|
+| Unary | 2.1 | 6 to 8 | 6 to 7 | 19 to 21 |
+| Unary, with 95% of the values 0 | 1.2 | 6 to 8 | 6 to 7 | 5 to 6 |
+| Rice, k = 4 | 6.1 | 6 to 8 | 7 to 8 | 18 to 21 |
+| Exp-Golomb, k = 0 | 5.5 | 6 to 8 | 7 to 8 | 19 to 21 |
+| Signed Exp-Golomb, k = 0 | 5.5 | 6 to 9 | 8 to 9 | 20 to 24 |
+| Prefix, lengths 3 to 17 | 4.0 | 5 to 6 | 10 to 13 | 27 to 30 |
+| Prefix, DEFLATE's fixed table | 8.3 | 6 to 7 | 11 to 13 | 32 to 36 |
+| Prefix, 65,536 symbols | 16.0 | 9 to 11 | 24 to 27 | 43 to 53 |
+
+So a read is about two to three times as fast as the loop, except where nearly every code is the same single bit. The processor then predicts the loop's branch, and the loop is about 1 ns ahead. Building DEFLATE's fixed table takes about 5 µs.

@@ -1,7 +1,8 @@
 // Reads and writes fields of any bit width, in either bit order.
 //
 // A Writer appends fields and bit strings, and reserves gaps to fill in later. A Reader reads them
-// back, and can peek, rewind and carve off subreaders. For numbers of over 64 bits, see wide.stet.
+// back, and can peek, rewind and carve off subreaders. Both handle unary, Rice, Exp-Golomb and
+// prefix codes too. For numbers of over 64 bits, see wide.stet.
 
 pub module
 

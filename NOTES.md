@@ -1,7 +1,7 @@
 # Notes
 
 ## Open questions
-None.
+- Should a cut to a position strictly inside an open gap be refused? It is, for now. The gap's first part would be kept with no value to fill it, so it would either block the writer for good or come out as zeros, against rule 3. A cut to either edge of an open gap is accepted, and so is one inside a gap that's been filled.
 
 ## Rules that must always hold
 1. A field reads back exactly as it was written, at any alignment and in either bit order.
@@ -13,6 +13,9 @@ None.
 7. A subreader never sees a bit outside its limits.
 8. A code reads back as the value written, in just the number of bits predicted, at any alignment, in either order, whatever follows it.
 9. A call on a code that's refused, short or damaged changes nothing, and no input, parameter or table makes one panic.
+10. After a cut, the bytes that come out are just those that would have come out if the dropped bits had never been written, in either order.
+11. A cut that's refused changes nothing, and no position makes one panic.
+12. A gap that's been filled or dropped is never open again, even if a later gap has its place and its width.
 
 ## Other rules
 - A gap of no bits is never open. It holds nothing back, needn't be filled, and accepts an empty value any number of times, from any writer, even one that didn't reserve it.
@@ -23,6 +26,9 @@ None.
 - A subreader aligns by its parent's positions, as the writer did. For a body that was written apart and spliced in, `Reader.of_bits(reader.read_bits(n))` counts from its own start.
 - A bit string that's spliced from the other order keeps its sequence, so a number inside it reads back mirrored.
 - A writer can go on after `finish`, from the next whole byte.
+- A cut can't drop a bit that's been handed over, by `take_bytes` or `finish` (rule 4).
+- A cut's cost doesn't grow with the bits or the gaps before its position.
+- A cut's position is only a count. One that was saved before an earlier cut means whatever is at that bit now.
 - `rewind` also goes forward, to a mark that was made before an earlier rewind. A reader and its subreaders accept each other's marks within their own limits.
 - A peek beyond the end fails, as a read does. It isn't padded with zeros.
 - A bad k is refused before anything else, whatever the value or the input.

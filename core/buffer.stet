@@ -1,4 +1,4 @@
-// A string of bits that grows at its end, and can drop whole bytes from its start.
+// A string of bits that grows and shrinks at its end, and can drop whole bytes from its start.
 
 import ./bits { Bits }
 import ./fields { Order, Width, window_size }
@@ -67,6 +67,19 @@ fn grow(edit bytes: List<u8>, needed: Int) {
   claim bytes == old bytes + repeated_byte(0, bytes.size - old bytes.size)
 
   bytes.grow_to(needed + min(needed, max_spare_bytes), 0)
+}
+
+// Keeps just the first bits. It zeroes only the bytes that held the others, and no more of those
+// than stay as spare bytes.
+pub fn Buffer.truncate(edit self, size: Int) {
+  require 0 <= size <= @size
+
+  last = size >> 3
+  used = (@size >> 3) + 1
+  @size = size
+  @bytes.truncate(last + window_size + max_spare_bytes)
+  @bytes[last] = fields.first_bits(@bytes[last], size & 7, @order)
+  @bytes[last + 1..min(used, @bytes.size)].fill(0)
 }
 
 // Writes a field over bits that are still zero. The value has to fit the width.

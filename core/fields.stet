@@ -169,6 +169,14 @@ inline fn spread(value: u64, shift: Shift, width: Width, order: Order) -> (u64, 
   }
 }
 
+// Returns a byte with its first few bits kept, and the rest zero.
+pub inline fn first_bits(byte: u8, count: Shift, order: Order) -> u8 {
+  match order {
+    :msb_first => byte & ~(u8(0xff) >> count)
+    :lsb_first => byte & (u8(0x7f) >> (7 - count))
+  }
+}
+
 // Returns a field with its bits in the opposite sequence. The value has to fit.
 pub inline fn mirrored(value: u64, width: Width) -> u64 {
   claim if is_unsigned_of(value, width) { is_unsigned_of(result, width) } by bits

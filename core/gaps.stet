@@ -1,21 +1,23 @@
 // Keeps track of which of a writer's gaps are still open. Each call takes constant time, amortized,
-// whatever the sequence in which the gaps are filled.
+// whatever the sequence in which the gaps are filled, except that a cut also visits the gaps after
+// its position.
 
 // Some bits that a writer has reserved. Use it only with that writer, since nothing else tells it
 // from another writer's gap with the same place and history.
-pub type Gap { serial: Size, pub readonly position: Size, pub readonly width: Size }
+pub type Gap { serial: Size, era: Int, pub readonly position: Size, pub readonly width: Size }
 
 // Returns the position just after the gap, which is where a length that it holds usually counts
 // from.
 pub fn Gap.end(self) -> Int { @position + @width }
 
-type Slot { position: Size, width: Size, is_open: Bool } where width > 0
+type Slot { era: Int, position: Size, width: Size, is_open: Bool } where width > 0
 
 fn Slot.end(self) -> Int { @position + @width }
 
 // There's a slot for each gap from the earliest open one on, so a gap's serial number finds its
-// slot.
-pub type Gaps { slots: Deque<Slot>, first_serial: Size }
+// slot. After a cut, a new gap can have the serial number, place and width of one that was dropped.
+// So each cut begins a new era, and a gap only matches a slot of its own era.
+pub type Gaps { slots: Deque<Slot>, first_serial: Size, era: Int }
   claim @slots.size == 0 or @slots[0].is_open
   // No two gaps overlap.
   claim every i in 0..@slots.size {
@@ -25,12 +27,13 @@ pub type Gaps { slots: Deque<Slot>, first_serial: Size }
 pub fn Gaps.new() -> Gaps {
   claim every gap: Gap { not result.is_open(gap) }
 
-  Gaps { slots: Deque(), first_serial: 0 }
+  Gaps { slots: Deque(), first_serial: 0, era: 0 }
 }
 
 pub fn Gaps.is_open(self, gap: Gap) -> Bool {
   @slots.get(gap.serial - @first_serial) is some(slot)
     and slot.is_open
+    and slot.era == gap.era
     and slot.position == gap.position
     and slot.width == gap.width
 }
@@ -42,8 +45,7 @@ pub fn Gaps.first(self) -> Gap? {
     if @is_open(gap) { result is some(first) and first.position <= gap.position }
   }
 
-  slot = try @slots.first()
-  Gap { serial: @first_serial, position: slot.position, width: slot.width }
+  if @slots.is_empty() { none } else { @gap_at(0) }
 }
 
 // A gap of no bits overlaps no byte and has nothing to wait for, so it's never open.
@@ -56,8 +58,11 @@ pub fn Gaps.open(edit self, position: Size, width: Size) -> Gap {
 
   claim if (old self).are_before(position) { @are_before(position + width) }
 
-  gap = Gap { serial: @first_serial + @slots.size, position, width }
-  if width > 0 { @slots.push_back(Slot { position, width, is_open: true }) }
+  gap = Gap { serial: @first_serial + @slots.size, era: @era, position, width }
+  if width > 0 {
+    @slots.push_back(Slot { era: @era, position, width, is_open: true })
+  }
+
   gap
 }
 
@@ -88,6 +93,33 @@ pub fn Gaps.close(edit self, closed: Gap) {
 
   spec count = @first_serial - old @first_serial
   prove every i in 0..@slots.size { @slots[i] == marked[i + count] }
+}
+
+// Returns the open gap that has bits both before this position and from it on.
+pub fn Gaps.open_across(self, position: Int) -> Gap? {
+  for index in reverse 0..@slots.size {
+    slot = @slots[index]
+    if slot.end() <= position { break }
+    if slot.is_open and slot.position < position { return @gap_at(index) }
+  }
+
+  none
+}
+
+// Forgets every gap that has a bit at or after this position.
+pub fn Gaps.cut_to(edit self, position: Size) {
+  while @slots.last() is some(slot) and slot.end() > position { @slots.pop_back() }
+
+  // The gaps that were counted may be gone too, and the count has to stay within the bits.
+  if @slots.is_empty() { @first_serial = 0 }
+  @era += 1
+}
+
+inline fn Gaps.gap_at(self, index: Int) -> Gap {
+  require 0 <= index < @slots.size
+
+  slot = @slots[index]
+  Gap { serial: @first_serial + index, era: slot.era, position: slot.position, width: slot.width }
 }
 
 // Whether every gap that has a slot ends at or before this position. There can't then have been

@@ -10,6 +10,10 @@ pub type WriteError =
   | bad_k(Int)
   | run_too_long(run: u64)
   | no_code(symbol: Int)
+  | negative_position(Int)
+  | past_end(position: Int, end: Int)
+  | already_released(position: Int, released_bits: Int)
+  | inside_open_gap(position: Int, gap_position: Int)
 
 WriteError is Shown {
   fn text(self) -> Text {
@@ -21,11 +25,17 @@ WriteError is Shown {
       :wrong_size(size, width) =>
         "a string of {size.with_noun("bit", "bits")} can't fill a gap of {width}"
       :gap_not_open(position) =>
-        "the gap at bit {position} is already filled, or is another writer's"
+        "the gap at bit {position} is already filled, was dropped by a cut, or is another writer's"
       :unfilled_gap(position) => "the gap at bit {position} hasn't been filled"
       :bad_k(k) => "a code takes a k from 0 to 63, and not {k}"
       :run_too_long(run) => "the code would open with a run of {run} bits, and the limit is 2^32"
       :no_code(symbol) => "the table has no code for symbol {symbol}"
+      :negative_position(position) => "can't cut to bit {position}, which is negative"
+      :past_end(position, end) => "can't cut to bit {position}, which is past the end at bit {end}"
+      :already_released(position, released_bits) =>
+        "can't cut to bit {position}, since the first {released_bits} bits have been handed over"
+      :inside_open_gap(position, gap_position) =>
+        "can't cut to bit {position}, which is inside the open gap at bit {gap_position}"
     }
   }
 }

@@ -213,6 +213,19 @@ fn Writer.close(edit self, gap: Gap) fails WriteError {
   @gaps.close(gap)
 }
 
+// Drops everything from this position on, gaps included, and goes on from there. It's refused if
+// the position is outside the bits that are still held, or if it would split an open gap.
+pub fn Writer.cut_to(edit self, position: Int) fails WriteError {
+  if position < 0 { fail :negative_position(position) }
+  if position > @position() { fail :past_end(position, @position()) }
+  if position < 8 * @released_bytes { fail :already_released(position, 8 * @released_bytes) }
+  if position == @position() { return }
+  if @gaps.open_across(position) is some(gap) { fail :inside_open_gap(position, gap.position) }
+
+  @gaps.cut_to(position)
+  @buffer.truncate(position - 8 * @dropped_bytes)
+}
+
 // Hands over the bytes that have been finished since the last call, up to the first open gap.
 pub fn Writer.take_bytes(edit self) -> List<u8> {
   claim result.size == @released_bytes - old @released_bytes

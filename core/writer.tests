@@ -11,7 +11,7 @@ test "a stream whose bytes are taken needs only a small buffer" {
 }
 
 // No test could write this much, so it starts after a terabyte.
-test "gaps and alignment work far into a stream" {
+test "gaps, alignment and cuts work far into a stream" {
   sent = 1 << 40
   var writer = Writer {
     buffer: Buffer.new(:msb_first),
@@ -26,6 +26,10 @@ test "gaps and alignment work far into a stream" {
   expect gap.position == 8 * sent + 4 and writer.take_bytes() == []
   writer.fill_unsigned(gap, 0xbc)
   expect writer.take_bytes() == [0xab, 0xc0]
+
+  writer.write_unsigned(0xfff, 12)
+  writer.cut_to(8 * sent + 21)
+  expect writer.finish() == [0xf8]
 }
 
 test "a large burst leaves the buffer once it's taken" {

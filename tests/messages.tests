@@ -15,11 +15,17 @@ test "each failure says what went wrong" {
   expect "{WriteError.wrong_size(8, 16)}" == "a string of 8 bits can't fill a gap of 16"
   expect "{WriteError.unfilled_gap(9)}" == "the gap at bit 9 hasn't been filled"
   expect "{WriteError.gap_not_open(9)}"
-    == "the gap at bit 9 is already filled, or is another writer's"
+    == "the gap at bit 9 is already filled, was dropped by a cut, or is another writer's"
   expect "{WriteError.bad_k(64)}" == "a code takes a k from 0 to 63, and not 64"
   expect "{WriteError.run_too_long(5_000_000_000)}"
     == "the code would open with a run of 5000000000 bits, and the limit is 2^32"
   expect "{WriteError.no_code(5)}" == "the table has no code for symbol 5"
+  expect "{WriteError.negative_position(-1)}" == "can't cut to bit -1, which is negative"
+  expect "{WriteError.past_end(11, 10)}" == "can't cut to bit 11, which is past the end at bit 10"
+  expect "{WriteError.already_released(7, 8)}"
+    == "can't cut to bit 7, since the first 8 bits have been handed over"
+  expect "{WriteError.inside_open_gap(5, 3)}"
+    == "can't cut to bit 5, which is inside the open gap at bit 3"
 
   expect "{TableError.bad_symbol(-1)}" == "a table takes symbols from 0 to 65535, and not -1"
   expect "{TableError.bad_length(2, 33)}"

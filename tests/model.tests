@@ -36,11 +36,18 @@ type WriteStep =
   | fill_unsigned(pick: u8, value: u64, shift: Shift)
   | fill_signed(pick: u8, value: Int, shift: Shift)
   | fill_bits(pick: u8, start: Count, order: Order)
+  | cut(Cut)
   | take_bytes
   | finish
 
-// The bits of an unfilled gap are none.
-type PlainWriter { order: Order, bits: List<Bool?> = [], taken: Int = 0 }
+// Any Int would nearly always be refused, so most cuts are near the end or near a gap's start.
+type Cut = anywhere(Int) | from_end(Count) | near_gap(pick: u8, offset: Offset)
+type Offset = Int where -2 <= it <= 2
+
+type PlainGap { start: Int, width: Int, is_open: Bool }
+
+// The bits of an unfilled gap are none. Every gap that was ever reserved stays in the list.
+type PlainWriter { order: Order, bits: List<Bool?> = [], gaps: List<PlainGap> = [], taken: Int = 0 }
 
 fn PlainWriter.append(edit self, bits: [Bool]) {
   for bit in bits { @bits.push(bit) }
@@ -50,9 +57,27 @@ fn PlainWriter.align(edit self, boundary: Int) {
   while @bits.size % boundary != 0 { @bits.push(false) }
 }
 
-fn PlainWriter.fill(edit self, start: Int, bits: [Bool]) -> Bool {
-  if @bits[start..start + bits.size].any(bit => bit is not none) { return false }
-  for i, bit in bits { @bits[start + i] = bit }
+fn PlainWriter.reserve(edit self, width: Int) {
+  @gaps.push(PlainGap { start: @bits.size, width, is_open: width > 0 })
+  @bits.grow_by(width, none)
+}
+
+fn PlainWriter.fill(edit self, index: Int, bits: [Bool]) -> Bool {
+  gap = @gaps[index]
+  if gap.width > 0 and not gap.is_open { return false }
+  for i, bit in bits { @bits[gap.start + i] = bit }
+  @gaps[index].is_open = false
+  true
+}
+
+fn PlainWriter.cut(edit self, position: Int) -> Bool {
+  if not @taken <= position <= @bits.size { return false }
+  if @gaps.any(gap => gap.is_open and gap.start < position < gap.start + gap.width) { return false }
+  @bits.truncate(position)
+  for edit gap in @gaps {
+    if gap.start >= position { gap.is_open = false }
+  }
+
   true
 }
 
@@ -87,9 +112,30 @@ fn plain_source_bits(start: Int, size: Int, order: Order) -> List<Bool> {
 }
 
 test "a writer agrees with a plain list of bits" (order: Order, steps: List<WriteStep>) {
-  var writer = Writer.new(order), model = PlainWriter { order }, gaps = List<Gap>()
+  check_writer(order, steps)
+}
+
+// With so many kinds of step, a gap is seldom dropped and then reserved again in the same place.
+type GapStep = reserve(is_wide: Bool) | fill(pick: u8) | cut(nibbles: Nibbles) | write | take_bytes
+type Nibbles = Int where 0 <= it <= 6
+
+test "a writer agrees with it when gaps and cuts keep meeting" (
+  order: Order,
+  steps: List<GapStep>,
+) {
+  check_writer(order, steps.map(step => match step {
+    :reserve(is_wide) => WriteStep.reserve(if is_wide { 8 } else { 4 })
+    :fill(pick) => :fill_signed(pick, -1, 0)
+    :cut(nibbles) => :cut(:from_end(4 * nibbles))
+    :write => :unsigned(0b1001, 0, 4)
+    :take_bytes => :take_bytes
+  }))
+}
+
+fn check_writer(order: Order, steps: [WriteStep]) {
+  var writer = Writer.new(order), model = PlainWriter { order }, gaps = List<(Int, Gap)>()
   table = PrefixTable.of_pairs(pairs)
-  codes = try plain_codes.table(pairs)
+  codes = plain_codes.table(pairs) else panic("the table is a valid one")
   for step in steps {
     match step {
       :unsigned(value, shift, width) => {
@@ -150,31 +196,44 @@ test "a writer agrees with a plain list of bits" (order: Order, steps: List<Writ
       :reserve(width) => {
         gap = writer.reserve(width)
         expect gap.position == model.bits.size and gap.width == width
-        gaps.push(gap)
-        model.bits.grow_by(width, none)
+        gaps.push((model.gaps.size, gap))
+        model.reserve(width)
       }
-      :fill_unsigned(pick, value, shift) => if picked(gaps, pick) is some(gap) {
+      :fill_unsigned(pick, value, shift) => if picked(gaps, pick) is some((index, gap)) {
         field = plain_number(value >> shift, gap.width, false, order)
-        if field is some(bits) and model.fill(gap.position, bits) {
+        if field is some(bits) and model.fill(index, bits) {
           writer.fill_unsigned(gap, value >> shift)
         } else {
           expect writer.fill_unsigned(gap, value >> shift) fails _
         }
       }
-      :fill_signed(pick, value, shift) => if picked(gaps, pick) is some(gap) {
+      :fill_signed(pick, value, shift) => if picked(gaps, pick) is some((index, gap)) {
         field = plain_number(value >> shift, gap.width, true, order)
-        if field is some(bits) and model.fill(gap.position, bits) {
+        if field is some(bits) and model.fill(index, bits) {
           writer.fill_signed(gap, value >> shift)
         } else {
           expect writer.fill_signed(gap, value >> shift) fails _
         }
       }
-      :fill_bits(pick, start, source_order) => if picked(gaps, pick) is some(gap) {
+      :fill_bits(pick, start, source_order) => if picked(gaps, pick) is some((index, gap)) {
         bits = source_bits(start, gap.width, source_order)
-        if model.fill(gap.position, plain_source_bits(start, gap.width, source_order)) {
+        if model.fill(index, plain_source_bits(start, gap.width, source_order)) {
           writer.fill_bits(gap, bits)
         } else {
           expect writer.fill_bits(gap, bits) fails :gap_not_open(_)
+        }
+      }
+      :cut(cut) => {
+        position = match cut {
+          :anywhere(number) => number
+          :from_end(count) => model.bits.size - count
+          :near_gap(pick, offset) => (picked(model.gaps, pick)?.start else 0) + offset
+        }
+
+        if model.cut(position) {
+          writer.cut_to(position)
+        } else {
+          expect writer.cut_to(position) fails _
         }
       }
       :take_bytes => { expect writer.take_bytes() == model.take_bytes() }
@@ -187,11 +246,12 @@ test "a writer agrees with a plain list of bits" (order: Order, steps: List<Writ
     }
 
     expect writer.position() == model.bits.size and 8 * writer.released_bytes == model.taken
+    for (index, gap) in gaps { expect writer.is_open(gap) == model.gaps[index].is_open }
   }
 
   // Every bit is compared in the end, including those that a gap was still holding back.
-  for gap in gaps {
-    if model.fill(gap.position, plain_source_bits(0, gap.width, order)) {
+  for (index, gap) in gaps {
+    if model.fill(index, plain_source_bits(0, gap.width, order)) {
       writer.fill_bits(gap, source_bits(0, gap.width, order))
     }
 

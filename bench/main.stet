@@ -5,6 +5,7 @@ import random
 
 const field_count = 50_000_000
 const gap_count = 5_000_000
+const cut_count = 10_000_000
 const splice_bytes = 256 << 20
 
 // There are too many for a processor to learn their widths, and few enough to stay in its cache.
@@ -77,6 +78,24 @@ fn time_gaps(is_reversed: Bool) {
   }
 }
 
+// Each record is begun and dropped, behind some gaps that stay open and hold all their bits back.
+fn time_cuts(kept_gaps: Int) {
+  var writer = Writer.new(:msb_first)
+  for _ in 0..kept_gaps { _ = writer.reserve(23) }
+
+  start = Clock.monotonic()
+  for _ in 0..cut_count {
+    record = writer.position()
+    writer.write_unsigned(1, 3)
+    _ = writer.reserve(13)
+    writer.write_signed(215, 11)
+    writer.cut_to(record)
+  }
+
+  report("write and cut, behind {kept_gaps} open gaps", start, cut_count, "record")
+  if writer.position() != 23 * kept_gaps { fail Mismatch {} }
+}
+
 fn time_splice(source: [u8], offset: Int, order: Order) {
   start = Clock.monotonic()
   var writer = Writer.new(order)
@@ -98,6 +117,8 @@ fn main() {
 
   time_gaps(false)
   time_gaps(true)
+  time_cuts(0)
+  time_cuts(gap_count)
 
   source = List.filled_by(splice_bytes, i => u8.wrap(i ^ (i >> 11)))
   time_splice(source, 0, :msb_first)

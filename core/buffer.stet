@@ -73,6 +73,8 @@ fn grow(edit bytes: List<u8>, needed: Int) {
 // than stay as spare bytes.
 pub fn Buffer.truncate(edit self, size: Int) {
   require 0 <= size <= @size
+  claim @size == size and @list() == (old self).list()[..size]
+  claim if (old self).is_clean() { @is_clean() }
 
   last = size >> 3
   used = (@size >> 3) + 1

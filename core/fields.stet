@@ -171,6 +171,10 @@ inline fn spread(value: u64, shift: Shift, width: Width, order: Order) -> (u64, 
 
 // Returns a byte with its first few bits kept, and the rest zero.
 pub inline fn first_bits(byte: u8, count: Shift, order: Order) -> u8 {
+  claim every i in 0..8 {
+    word_bit(result, 8, i, order) == (i < count and word_bit(byte, 8, i, order))
+  } by bits
+
   match order {
     :msb_first => byte & ~(u8(0xff) >> count)
     :lsb_first => byte & (u8(0x7f) >> (7 - count))

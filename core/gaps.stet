@@ -19,6 +19,8 @@ fn Slot.end(self) -> Int { @position + @width }
 // So each cut begins a new era, and a gap only matches a slot of its own era.
 pub type Gaps { slots: Deque<Slot>, first_serial: Size, era: Int }
   claim @slots.size == 0 or @slots[0].is_open
+  // There can't have been more gaps than bits, which keeps the serial numbers from overflowing.
+  claim every i in 0..@slots.size { @first_serial + i <= @slots[i].position }
   // No two gaps overlap.
   claim every i in 0..@slots.size {
     every j in 0..i { @slots[j].end() <= @slots[i].position }
@@ -51,6 +53,7 @@ pub fn Gaps.first(self) -> Gap? {
 // A gap of no bits overlaps no byte and has nothing to wait for, so it's never open.
 pub fn Gaps.open(edit self, position: Size, width: Size) -> Gap {
   require @slots.size == 0 or @slots[@slots.size - 1].end() <= position
+  require @first_serial + @slots.size <= position
   claim result.position == position and result.width == width
   claim every gap: Gap {
     @is_open(gap) == ((old self).is_open(gap) or gap == result and width > 0)
@@ -97,7 +100,16 @@ pub fn Gaps.close(edit self, closed: Gap) {
 
 // Returns the open gap that has bits both before this position and from it on.
 pub fn Gaps.open_across(self, position: Int) -> Gap? {
+  claim if result is some(gap) { @is_open(gap) and gap.position < position < gap.end() }
+  claim every gap: Gap {
+    if @is_open(gap) and gap.position < position < gap.end() { result is not none }
+  }
+
   for index in reverse 0..@slots.size {
+    invariant every i in index..@slots.size {
+      not (@slots[i].is_open and @slots[i].position < position)
+    }
+
     slot = @slots[index]
     if slot.end() <= position { break }
     if slot.is_open and slot.position < position { return @gap_at(index) }
@@ -108,7 +120,19 @@ pub fn Gaps.open_across(self, position: Int) -> Gap? {
 
 // Forgets every gap that has a bit at or after this position.
 pub fn Gaps.cut_to(edit self, position: Size) {
-  while @slots.last() is some(slot) and slot.end() > position { @slots.pop_back() }
+  claim every gap: Gap {
+    @is_open(gap) == ((old self).is_open(gap) and gap.end() <= position)
+  }
+
+  claim @are_before(position)
+
+  spec before = @slots.items()
+  while @slots.last() is some(slot) and slot.end() > position {
+    invariant @slots.size <= before.size and @slots.items() == before[..@slots.size]
+    invariant every i in @slots.size..before.size { before[i].end() > position }
+
+    @slots.pop_back()
+  }
 
   // The gaps that were counted may be gone too, and the count has to stay within the bits.
   if @slots.is_empty() { @first_serial = 0 }
@@ -122,8 +146,8 @@ inline fn Gaps.gap_at(self, index: Int) -> Gap {
   Gap { serial: @first_serial + index, era: slot.era, position: slot.position, width: slot.width }
 }
 
-// Whether every gap that has a slot ends at or before this position. There can't then have been
-// more gaps than bits, which keeps the serial numbers from overflowing.
+// Whether every gap that has a slot ends at or before this position, and the next serial
+// number is no larger than it.
 pub spec fn Gaps.are_before(self, position: Int) -> Bool {
   @first_serial + @slots.size <= position
     and every i in 0..@slots.size { @slots[i].end() <= position }

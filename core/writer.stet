@@ -216,6 +216,10 @@ fn Writer.close(edit self, gap: Gap) fails WriteError {
 // Drops everything from this position on, gaps included, and goes on from there. It's refused if
 // the position is outside the bits that are still held, or if it would split an open gap.
 pub fn Writer.cut_to(edit self, position: Int) fails WriteError {
+  claim succeeds == (old self).can_cut_to(position)
+  claim if succeeds { @has_cut(old self, position) }
+  claim if fails or position == (old self).position() { identical(self, old self) }
+
   if position < 0 { fail :negative_position(position) }
   if position > @position() { fail :past_end(position, @position()) }
   if position < 8 * @released_bytes { fail :already_released(position, 8 * @released_bytes) }
@@ -355,4 +359,24 @@ pub spec fn Writer.has_filled(self, earlier: Writer, filled: Gap) -> Bool {
     and @held()
       == layout.replaced(earlier.held(), filled.position - 8 * @released_bytes, @bits_in(filled))
     and every gap: Gap { @is_open(gap) == (earlier.is_open(gap) and gap != filled) }
+}
+
+// Whether the bits from this position on are all still held, and no open gap lies across it.
+pub spec fn Writer.can_cut_to(self, position: Int) -> Bool {
+  8 * @released_bytes <= position <= @position() and every gap: Gap {
+    if @is_open(gap) { gap.end() <= position or position <= gap.position }
+  }
+}
+
+// Whether this writer has just the bits and the open gaps that the earlier one had before a
+// position.
+pub spec fn Writer.has_cut(self, earlier: Writer, position: Int) -> Bool {
+  8 * earlier.released_bytes <= position <= earlier.position()
+    and @position() == position
+    and @released_bytes == earlier.released_bytes
+    and @order() == earlier.order()
+    and @held() == earlier.held()[..position - 8 * @released_bytes]
+    and every gap: Gap {
+      @is_open(gap) == (earlier.is_open(gap) and gap.position < position)
+    }
 }

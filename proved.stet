@@ -28,18 +28,22 @@ pub type Call =
   | reserve(width: Size)
   | fill(Gap, Value)
   | fill_bits(Gap, Bits)
+  | cut_to(Int)
   | take_bytes
   | finish
 
+// A cut was accepted that dropped some of the bits that a law is about.
+pub data Dropped {}
+
 // A number reads back exactly, whatever calls come before it and after it. The law fails only if
-// the writer refuses the number, or a gap is still open at the end.
+// the writer refuses the number, a later cut drops some of it, or a gap is still open at the end.
 pub fn number_reads_back(
   order: Order,
   before: [Call],
   value: Value,
   width: Size,
   after: [Call],
-) -> Bool fails WriteError {
+) -> Bool fails WriteError | Dropped {
   claim if succeeds { result }
 
   var stream = Stream.after(order, before)
@@ -56,7 +60,7 @@ pub fn filled_gap_reads_back(
   gap: Gap,
   value: Value,
   after: [Call],
-) -> Bool fails WriteError {
+) -> Bool fails WriteError | Dropped {
   claim if succeeds and gap.width > 0 { result }
 
   var stream = Stream.after(order, before)
@@ -72,7 +76,7 @@ pub fn bits_read_back(
   gap: Gap?,
   bits: Bits,
   after: [Call],
-) -> ProofOnly<Bool> fails WriteError {
+) -> ProofOnly<Bool> fails WriteError | Dropped {
   claim if succeeds and bits.size > 0 { result }
 
   var stream = Stream.after(order, before)
@@ -91,7 +95,7 @@ pub fn bits_read_back(
 // A code reads back as its value, and both takes and gives back just the bits that were predicted,
 // whatever calls come before it and after it.
 pub fn code_reads_back(order: Order, before: [Call], coded: Coded, after: [Call]) -> Bool
-    fails WriteError {
+    fails WriteError | Dropped {
   claim if succeeds { result }
 
   var stream = Stream.after(order, before)
@@ -139,7 +143,8 @@ pub fn writer_never_panics(edit writer: Writer, call: Call) fails WriteError {
     :fill_bits(gap, bits) => writer.fill_bits(gap, bits)
     :take_bytes => _ = writer.take_bytes()
     :finish => _ = writer.finish()
-    :write(_, _) | :fill(_, _) | :write_code(_) => {}  // The next laws cover big numbers and codes.
+    // The next laws cover big numbers, codes and cuts.
+    :write(_, _) | :fill(_, _) | :write_code(_) | :cut_to(_) => {}
   }
 }
 
@@ -164,6 +169,14 @@ pub fn codes_never_panic(edit writer: Writer, coded: Coded) fails WriteError {
   claim never panics
 
   write_code(edit writer, coded)
+}
+
+// Only the count of cuts can overflow. At one a nanosecond, that would take 292 years.
+pub fn cut_never_panics(edit writer: Writer, position: Int) fails WriteError {
+  proved require writer.position() <= max_bits, writer.cut_count() < Int.max_value()
+  claim never panics
+
+  writer.cut_to(position)
 }
 
 // Every call of a reader that can be refused. Any number may come from the input, so each is a
@@ -242,7 +255,7 @@ fn Stream.after(order: Order, calls: [Call]) -> Stream {
 // Makes the calls, going on past any that's refused, and returns the whole stream's bytes. Here and
 // in `make`, start and width only say which bits the claim is about.
 fn Stream.finish_after(edit self, calls: [Call], start: Int, width: Int) -> List<u8>
-    fails WriteError {
+    fails WriteError | Dropped {
   claim if succeeds and (old self).is_settled(start, width) {
     start + width <= 8 * result.size
       and unpacked(result, (old self).writer.order())[start..start + width]
@@ -253,7 +266,8 @@ fn Stream.finish_after(edit self, calls: [Call], start: Int, width: Int) -> List
     // This is the heart of each law: what's settled stays as it is, after any number of calls.
     invariant @keeps(old self, start, width)
 
-    @make(call, start, width) catch _ {}
+    @make(call, start, width) catch _ { continue }
+    if call is :cut_to(position) and position < start + width { fail Dropped {} }
   }
 
   @make(:finish, start, width)
@@ -268,9 +282,11 @@ spec fn Stream.keeps(self, earlier: Stream, start: Int, width: Int) -> Bool {
     }
 }
 
-// No call changes a bit that's settled.
+// No call changes a bit that's settled, apart from a cut that drops it.
 fn Stream.make(edit self, call: Call, start: Int, width: Int) fails WriteError {
+  claim @writer.order() == (old self).writer.order()
   claim @keeps(old self, start, width)
+    or succeeds and call is :cut_to(position) and position < start + width
   claim if succeeds and call is :finish { @writer.held().size == 0 }
 
   match call {
@@ -283,6 +299,7 @@ fn Stream.make(edit self, call: Call, start: Int, width: Int) fails WriteError {
     :reserve(size) => _ = @writer.reserve(size)
     :fill(gap, value) => fill(edit @writer, gap, value)
     :fill_bits(gap, bits) => @writer.fill_bits(gap, bits)
+    :cut_to(position) => @writer.cut_to(position)
     :take_bytes => @sent.append(@writer.take_bytes())
     :finish => @sent.append(@writer.finish())
   }

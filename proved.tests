@@ -27,6 +27,17 @@ test "the laws cover each kind of number, amid gaps and released bytes" {
   expect bits_read_back(order, before, gap, bits, after) succeeds
 }
 
+test "the laws cover any cut that leaves the number whole" {
+  order = each(Order.all)
+  value = Value.unsigned(300)
+  before: List<Call> = [:write(:signed(-1), 11), :reserve(19), :cut_to(8), :take_bytes]
+
+  // The number ends at 18. The last three cuts are refused.
+  after: List<Call> = [:reserve(5), :cut_to(18), :cut_to(7), :cut_to(-1), :cut_to(19)]
+  expect number_reads_back(order, before, value, 10, after)
+  expect number_reads_back(order, before, value, 10, [:cut_to(17)]) fails Dropped {}
+}
+
 test "the law for codes covers each kind, amid gaps and released bytes" {
   order = each(Order.all)
   table = PrefixTable.of_lengths([2, 0, 1])

@@ -17,7 +17,7 @@ fn Slot.end(self) -> Int { @position + @width }
 // There's a slot for each gap from the earliest open one on, so a gap's serial number finds its
 // slot. After a cut, a new gap can have the serial number, place and width of one that was dropped.
 // So each cut begins a new era, and a gap only matches a slot of its own era.
-pub type Gaps { slots: Deque<Slot>, first_serial: Size, era: Int }
+pub type Gaps { slots: Deque<Slot>, first_serial: Size, pub readonly era: Int }
   claim @slots.size == 0 or @slots[0].is_open
   // There can't have been more gaps than bits, which keeps the serial numbers from overflowing.
   claim every i in 0..@slots.size { @first_serial + i <= @slots[i].position }

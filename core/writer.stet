@@ -345,6 +345,9 @@ pub spec fn Writer.has_appended_code(self, earlier: Writer, number: Int, code: N
     and is_code_for(@newest(size_for(number, code)), number, code, @order())
 }
 
+// Returns how many cuts have dropped any bits.
+pub spec fn Writer.cut_count(self) -> Int { @gaps.era }
+
 pub spec fn Writer.can_fill(self, gap: Gap) -> Bool { gap.width == 0 or @is_open(gap) }
 
 // Whether one of the earlier writer's gaps is now closed, and nothing outside that gap has changed.

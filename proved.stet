@@ -107,6 +107,25 @@ pub fn code_reads_back(order: Order, before: [Call], coded: Coded, after: [Call]
   has_code_at(bytes, order, position, coded, size)
 }
 
+// Once a gap has been filled or dropped, it's never open again, whatever is reserved in its place.
+pub fn closed_gap_stays_closed(order: Order, before: [Call], width: Size, after: [Call]) -> Bool {
+  claim if width > 0 { result }
+
+  var stream = Stream.after(order, before), was_closed = false
+  gap = stream.writer.reserve(width)
+  for call in after {
+    invariant if width > 0 {
+      stream.writer.has_passed(gap) and stream.writer.is_open(gap) != was_closed
+    }
+
+    stream.make(call, 0, 0) catch _ {}
+    if was_closed and stream.writer.is_open(gap) { return false }
+    was_closed = not stream.writer.is_open(gap)
+  }
+
+  true
+}
+
 // A size is refused just where the write is.
 pub fn size_is_refused_with_write(edit writer: Writer, coded: Coded) -> Bool {
   claim result
@@ -287,6 +306,12 @@ fn Stream.make(edit self, call: Call, start: Int, width: Int) fails WriteError {
   claim @writer.order() == (old self).writer.order()
   claim @keeps(old self, start, width)
     or succeeds and call is :cut_to(position) and position < start + width
+  claim every gap: Gap {
+    if (old self).writer.has_passed(gap) {
+      @writer.has_passed(gap) and if @writer.is_open(gap) { (old self).writer.is_open(gap) }
+    }
+  }
+
   claim if succeeds and call is :finish { @writer.held().size == 0 }
 
   match call {

@@ -38,6 +38,10 @@ test "the laws cover any cut that leaves the number whole" {
   expect number_reads_back(order, before, value, 10, [:cut_to(17)]) fails Dropped {}
 }
 
+test "the law for a closed gap covers one that's reserved again in its place" {
+  expect closed_gap_stays_closed(:msb_first, [:write_bit(true)], 8, [:cut_to(1), :reserve(8)])
+}
+
 test "the law for codes covers each kind, amid gaps and released bytes" {
   order = each(Order.all)
   table = PrefixTable.of_lengths([2, 0, 1])

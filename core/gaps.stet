@@ -21,6 +21,7 @@ pub type Gaps { slots: Deque<Slot>, first_serial: Size, pub readonly era: Int }
   claim @slots.size == 0 or @slots[0].is_open
   // There can't have been more gaps than bits, which keeps the serial numbers from overflowing.
   claim every i in 0..@slots.size { @first_serial + i <= @slots[i].position }
+  claim every i in 0..@slots.size { @slots[i].era <= @era }
   // No two gaps overlap.
   claim every i in 0..@slots.size {
     every j in 0..i { @slots[j].end() <= @slots[i].position }
@@ -55,6 +56,7 @@ pub fn Gaps.open(edit self, position: Size, width: Size) -> Gap {
   require @slots.size == 0 or @slots[@slots.size - 1].end() <= position
   require @first_serial + @slots.size <= position
   claim result.position == position and result.width == width
+  claim not (old self).has_passed(result, position)
   claim every gap: Gap {
     @is_open(gap) == ((old self).is_open(gap) or gap == result and width > 0)
   }
@@ -124,7 +126,7 @@ pub fn Gaps.cut_to(edit self, position: Size) {
     @is_open(gap) == ((old self).is_open(gap) and gap.end() <= position)
   }
 
-  claim @are_before(position)
+  claim @are_before(position) and @era == old @era + 1
 
   spec before = @slots.items()
   while @slots.last() is some(slot) and slot.end() > position {
@@ -151,4 +153,9 @@ inline fn Gaps.gap_at(self, index: Int) -> Gap {
 pub spec fn Gaps.are_before(self, position: Int) -> Bool {
   @first_serial + @slots.size <= position
     and every i in 0..@slots.size { @slots[i].end() <= position }
+}
+
+// Whether a writer at this position is too far on to reserve this gap.
+pub spec fn Gaps.has_passed(self, gap: Gap, position: Int) -> Bool {
+  gap.era < @era or gap.era == @era and gap.position < position
 }

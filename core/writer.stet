@@ -151,6 +151,7 @@ pub inline fn Writer.align(edit self, boundary: Boundary = 8) {
 // first one on.
 pub fn Writer.reserve(edit self, width: Size) -> Gap {
   claim result.position == (old self).position() and result.width == width
+  claim not (old self).has_passed(result) and @cut_count() == (old self).cut_count()
   claim @position() == result.end() and @released_bytes == old @released_bytes
   claim @held() == (old self).held() + zeros(width) and @order() == (old self).order()
   claim every gap: Gap {
@@ -218,6 +219,10 @@ fn Writer.close(edit self, gap: Gap) fails WriteError {
 pub fn Writer.cut_to(edit self, position: Int) fails WriteError {
   claim succeeds == (old self).can_cut_to(position)
   claim if succeeds { @has_cut(old self, position) }
+  claim every gap: Gap {
+    if (old self).has_passed(gap) { @has_passed(gap) }
+  }
+
   claim if fails or position == (old self).position() { identical(self, old self) }
 
   if position < 0 { fail :negative_position(position) }
@@ -348,6 +353,9 @@ pub spec fn Writer.has_appended_code(self, earlier: Writer, number: Int, code: N
 // Returns how many cuts have dropped any bits.
 pub spec fn Writer.cut_count(self) -> Int { @gaps.era }
 
+// Whether it's too late for `reserve` to return this gap.
+pub spec fn Writer.has_passed(self, gap: Gap) -> Bool { @gaps.has_passed(gap, @position()) }
+
 pub spec fn Writer.can_fill(self, gap: Gap) -> Bool { gap.width == 0 or @is_open(gap) }
 
 // Whether one of the earlier writer's gaps is now closed, and nothing outside that gap has changed.
@@ -358,6 +366,7 @@ pub spec fn Writer.has_filled(self, earlier: Writer, filled: Gap) -> Bool {
     and filled.end() <= @position()
     and @position() == earlier.position()
     and @released_bytes == earlier.released_bytes
+    and @cut_count() == earlier.cut_count()
     and @order() == earlier.order()
     and @held()
       == layout.replaced(earlier.held(), filled.position - 8 * @released_bytes, @bits_in(filled))

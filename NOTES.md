@@ -26,8 +26,6 @@
 - A subreader aligns by its parent's positions, as the writer did. For a body that was written apart and spliced in, `Reader.of_bits(reader.read_bits(n))` counts from its own start.
 - A bit string that's spliced from the other order keeps its sequence, so a number inside it reads back mirrored.
 - A writer can go on after `finish`, from the next whole byte.
-- A cut can't drop a bit that's been handed over, by `take_bytes` or `finish` (rule 4).
-- A cut's cost doesn't grow with the bits or the gaps before its position.
 - A cut's position is only a count. One that was saved before an earlier cut means whatever is at that bit now.
 - `rewind` also goes forward, to a mark that was made before an earlier rewind. A reader and its subreaders accept each other's marks within their own limits.
 - A peek beyond the end fails, as a read does. It isn't padded with zeros.

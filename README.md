@@ -1,6 +1,6 @@
 # bitio
 
-A Stet package that reads and writes fields of any bit width, in either bit order. A writer can reserve a gap for a count that isn't known yet, and hands over its bytes as soon as no gap holds them back. A reader can peek, rewind, and carve off subreaders. Both handle variable-length codes: unary, Rice, Exp-Golomb and canonical prefix codes.
+A Stet package that reads and writes fields of any bit width, in either bit order. A writer can reserve a gap for a count that isn't known yet, and hands over its bytes as soon as no gap holds them back. It can also be cut back, to drop what it hasn't handed over. A reader can peek, rewind, and carve off subreaders. Both handle variable-length codes: unary, Rice, Exp-Golomb and canonical prefix codes.
 
 Add it to your project with `stet add PATH/TO/THIS/FOLDER local/bitio`, and then:
 
@@ -36,6 +36,7 @@ With `:msb_first`, each byte is filled from its highest bit, and a field begins 
 | `align(boundary = 8)` | Pads with zeros to a multiple of any boundary. |
 | `reserve(width)` | Appends a gap of any width, and returns its `Gap`. |
 | `fill_unsigned(gap, value)`, `fill_signed(gap, value)`, `fill_bits(gap, bits)` | Fills a gap, once. Gaps can be filled in any sequence. |
+| `cut_to(position)` | [Drops everything](#cutting-a-writer-back) from an earlier position on. |
 | `take_bytes()` | Hands over the newly finished bytes, up to the first open gap. |
 | `finish()` | Pads the last byte and hands over the rest. It fails if a gap is open. |
 | `pending_bits()` | Lends the bits that haven't been handed over, unpadded, as for splicing into another writer. It fails if a gap is open. |
@@ -58,6 +59,45 @@ A bit string is a `Bits`, which borrows its bytes. `Bits.new(bytes, order)` make
 For a number of more than 64 bits, `import local/bitio/wide`. It has `write_`, `fill_` and `read_` functions for a `big.Nat` or a `big.Integer` of any width, as in `wide.read_unsigned(edit reader, 128)`.
 
 Use a gap only with the writer that reserved it, and a mark only on the input that it came from. A gap doesn't know its writer, so another writer's is refused except in two cases. One that happens to match an open gap exactly fills that gap. One of no bits is accepted by any writer, and filling it changes nothing. A mark is just a position, and the reader from `Reader.of_bits` has an input of its own, so use `subreader` to share marks with a parent.
+
+## Cutting a writer back
+
+To drop a half-written record, save the position before it, and cut back to there:
+
+```stet
+import codec
+import local/bitio { Writer }
+
+fn write_record(edit writer: Writer, samples: [Int]) {
+  writer.write_unsigned(1, 3)
+  length = writer.reserve(13)
+  for sample in samples { writer.write_signed(sample, 11) }
+  writer.fill_unsigned(length, u64(writer.position() - length.end()))
+}
+
+fn main() {
+  var writer = Writer.new(:msb_first)
+  records: List<List<Int>> = [[215, 5000], [215, -40]]
+  for samples in records {
+    start = writer.position()
+    write_record(edit writer, samples) catch e {
+      writer.cut_to(start)  // The record's first half goes, and so does its unfilled length.
+      Console.print("{e}")  // the value needs 14 bits, but its field has 11
+    }
+  }
+
+  Console.print(codec.hex(writer.finish()))  // 20161aff60, which is just the second record
+}
+```
+
+A cut drops every field, code, splice, padding bit and gap from its position on, and the writer goes on from there. The position can be inside a field, or inside a gap that's been filled. What's before it stays as it is, so an open gap can still be filled, and a filled one keeps its value. A dropped gap isn't open, even if a new one is reserved in its place. Cutting to where the writer stands changes nothing.
+
+| It fails with | If the position is |
+|-|-|
+| `negative_position` | Below 0. |
+| `past_end` | Beyond `position()`. |
+| `already_released` | Before the end of the bytes that have been handed over. So don't call `take_bytes` during a record that you may drop. |
+| `inside_open_gap` | Strictly inside an open gap. Cut to the gap's start or its end, or fill it first. |
 
 ## Variable-length codes
 
@@ -110,17 +150,21 @@ A read needs only the code's own bits, and one that fails leaves the reader wher
 These hold for every width and alignment, in both orders. The claims are written in terms of core/layout.stet, which defines the format one bit at a time, and core/code_layout.stet, which defines the number codes. The laws that take several calls are in proved.stet.
 
 **Reading back**
-- A number that's written, or put in a gap, reads back exactly from the bytes that the writer hands over, whatever calls come before it and after it. That covers signed, unsigned and big numbers. A bit string reads back in the same sequence, even from the other order.
+- A number that's written, or put in a gap, reads back exactly from the bytes that the writer hands over, whatever calls come before it and after it, unless a cut drops some of it. That covers signed, unsigned and big numbers. A bit string reads back in the same sequence, even from the other order.
 - So does a number code or a symbol, by a peek or a read. The write and the read each move by just the bits that `size_of` predicts.
 
 **Writing**
 - A number is accepted exactly when it fits its field, or a gap that's open or has no bits. Only the calls in `wide` take a width of over 64. A call that's refused changes nothing.
 - A write appends just its own bits, and leaves the earlier ones alone. Padding is zeros.
 - A fill changes no bit outside its gap. Filling a gap of no bits changes nothing at all.
-- A gap of one bit or more stays open until it's filled, and can't be filled again. `finish` and `pending_bits` fail exactly when one is open.
+- A gap of one bit or more stays open until it's filled or dropped. After that it's never open again and can't be filled, whatever calls follow. `finish` and `pending_bits` fail exactly when one is open.
 - No byte is handed over while it overlaps an unfilled gap, and `take_bytes` stops only at an open gap or an incomplete byte.
-- `take_bytes` and `finish` hand over the bits that were written, each once and in order. `pending_bits` shows just the rest.
+- `take_bytes` and `finish` hand over the bits that were written and not dropped, each once and in order. `pending_bits` shows just the rest.
 - After `take_bytes`, the writer's buffer has at most 9 KB more than twice the bytes that are still held back. That counts the bytes in use. Its allocation stays at the largest size that it has reached.
+
+**Cutting**
+- A cut is accepted exactly when its position is from the end of the bytes handed over up to the writer's own, and isn't strictly inside an open gap. One that's refused, or that's to where the writer stands, changes nothing.
+- The writer then stands at that position, and has just the bits and the open gaps that it had before there. So no dropped bit comes out, and no dropped gap holds a byte back.
 
 **Reading**
 - A read or a peek with a valid width succeeds exactly when enough bits are left, and returns what the next bits hold. A read moves by just that width, and one that fails leaves the reader as it was.
@@ -135,6 +179,7 @@ These hold for every width and alignment, in both orders. The claims are written
 **Panics**
 - No input, width, count, boundary, k or table makes a `Reader`'s method, a read in `wide`, `Bits.slice` or `Bits.to_bytes` panic. Nor does building a table, or `size_of`.
 - Nor does a `Writer` panic when it writes a field or a code, aligns, reserves, fills or hands over bytes, by its own methods or through `wide`, so long as neither the stream nor what the call adds or fills is over 32 TiB. A negative width for `reserve`, or a boundary below 1 for `Writer.align`, is checked at run time and is a panic.
+- No position makes `cut_to` panic, on a stream of up to 32 TiB that has been cut fewer than 2^63 - 1 times.
 
 The proofs assume the claims of Stet's standard library and of its package `big`, and say nothing about running out of memory.
 
@@ -143,10 +188,13 @@ The proofs assume the claims of Stet's standard library and of its package `big`
 - That core/layout.stet, core/code_layout.stet and the spec functions in core/prefix.stet describe the intended format. The tests compare the package with examples that were worked by hand, and with a separate plain version, for every width up to 64 at every alignment for every k and code length, and on generated tables and lists of calls. test/longest_runs.stet tries runs of 2^32 bits and more.
 - Which error a refused call fails with, apart from a read of a code. Also the numbers in any error and its message, and how a `Bits` is printed.
 - That another writer's gap is told apart from an open one by its place, its width and its history.
+- That a cut's cost doesn't grow with what's kept. test/large_cuts.stet cuts after each of two million records.
 
 ## Speed
 
-Build bench/main.stet with `stet build bench/main.stet -o tmp/bench`, and run that. On one x86-64 core, with 50 million fields of random widths, a write or a read takes 2 to 5 ns. Reserving a gap, filling it and taking its bytes takes about 40 ns, with five million open at once. Splicing runs at over 1 GB a second, or about twice that between whole bytes.
+Build bench/main.stet with `stet build bench/main.stet -o tmp/bench`, and run that. On one x86-64 core, with 50 million fields of random widths, a write or a read takes 2 to 5 ns. Reserving a gap, filling it and taking its bytes takes 40 to 70 ns, with five million open at once. Splicing runs at over 1 GB a second, or about twice that between whole bytes.
+
+Writing two fields and a gap and then cutting them off takes 20 to 40 ns, behind no open gaps or five million. A cut's time depends on what lies after its position, even if it's then refused for splitting an open gap.
 
 bench/codes.stet times the codes in the same way, with 10 million random values of each kind. It compares each read with a loop of `read_bit`, which for Rice and Exp-Golomb still reads the field in one call. The times are in ns a code, and the ranges cover both orders.
 

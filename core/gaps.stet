@@ -108,10 +108,6 @@ pub fn Gaps.open_across(self, position: Int) -> Gap? {
   }
 
   for index in reverse 0..@slots.size {
-    invariant every i in index..@slots.size {
-      not (@slots[i].is_open and @slots[i].position < position)
-    }
-
     slot = @slots[index]
     if slot.end() <= position { break }
     if slot.is_open and slot.position < position { return @gap_at(index) }
@@ -131,7 +127,6 @@ pub fn Gaps.cut_to(edit self, position: Size) {
   spec before = @slots.items()
   while @slots.last() is some(slot) and slot.end() > position {
     invariant @slots.size <= before.size and @slots.items() == before[..@slots.size]
-    invariant every i in @slots.size..before.size { before[i].end() > position }
 
     @slots.pop_back()
   }

@@ -151,20 +151,20 @@ These hold for every width and alignment, in both orders. The claims are written
 
 **Reading back**
 - A number that's written, or put in a gap, reads back exactly from the bytes that the writer hands over, whatever calls come before it and after it, unless a cut drops some of it. That covers signed, unsigned and big numbers. A bit string reads back in the same sequence, even from the other order.
-- So does a number code or a symbol, by a peek or a read. The write and the read each move by just the bits that `size_of` predicts.
+- A number code or a symbol reads back too, by a peek or a read. The write and the read each move by just the bits that `size_of` predicts.
 
 **Writing**
-- A number is accepted exactly when it fits its field, or a gap that's open or has no bits. Only the calls in `wide` take a width of over 64. A call that's refused changes nothing.
+- A number is accepted exactly when it fits its field or its gap. A gap also has to be open, unless it has no bits. Only the calls in `wide` take a width of over 64. A call that's refused changes nothing.
 - A write appends just its own bits, and leaves the earlier ones alone. Padding is zeros.
 - A fill changes no bit outside its gap. Filling a gap of no bits changes nothing at all.
-- A gap of one bit or more stays open until it's filled or dropped. After that it's never open again and can't be filled, whatever calls follow. `finish` and `pending_bits` fail exactly when one is open.
+- A gap of one bit or more stays open until it's filled or dropped. After that it's never open again and can't be filled, whatever calls follow. `finish` and `pending_bits` fail exactly when a gap is open.
 - No byte is handed over while it overlaps an unfilled gap, and `take_bytes` stops only at an open gap or an incomplete byte.
 - `take_bytes` and `finish` hand over the bits that were written and not dropped, each once and in order. `pending_bits` shows just the rest.
-- After `take_bytes`, the writer's buffer has at most 9 KB more than twice the bytes that are still held back. That counts the bytes in use. Its allocation stays at the largest size that it has reached.
+- After `take_bytes`, the writer's buffer has at most 9 KB more than twice the bytes that are still held back. That isn't a bound on the writer's memory. Its allocation stays at the largest size that it has reached, and it also keeps a record of every gap from the first open one on, even those that are filled.
 
 **Cutting**
-- A cut is accepted exactly when its position is from the end of the bytes handed over up to the writer's own, and isn't strictly inside an open gap. One that's refused, or that's to where the writer stands, changes nothing.
-- The writer then stands at that position, and has just the bits and the open gaps that it had before there. So no dropped bit comes out, and no dropped gap holds a byte back.
+- A cut is refused exactly when its position is negative, past the end, within the bytes handed over, or strictly inside an open gap. A refused cut changes nothing, and nor does a cut to where the writer stands.
+- After a cut, the writer stands at that position. It keeps the earlier bits and open gaps as they were, and has no others. So no dropped bit comes out, and no dropped gap holds a byte back.
 
 **Reading**
 - A read or a peek with a valid width succeeds exactly when enough bits are left, and returns what the next bits hold. A read moves by just that width, and one that fails leaves the reader as it was.
@@ -173,22 +173,22 @@ These hold for every width and alignment, in both orders. The claims are written
 
 **Codes**
 - A number is accepted exactly when its k is valid and its run is at most 2^32 bits, and a symbol exactly when the table has a code for it. `size_of` is refused just where the write is. A write appends just its own code, and one that's refused changes nothing.
-- A table is accepted exactly when it breaks none of the rules above. Just the listed symbols then have codes, and those are the canonical ones for their lengths and their sequence.
-- A read or a peek succeeds exactly when the bits left begin with a whole code whose value fits, and returns that value. A read that fails leaves the reader as it was, and is `too_short` or `damaged` just as the table above says, unless its k is bad.
+- A table is accepted exactly when it breaks none of the [rules for tables](#variable-length-codes). Just the symbols with a length above 0 then have codes, and those are the canonical ones.
+- A read or a peek succeeds exactly when the bits left begin with a whole code whose value fits, and returns that value. A read that fails leaves the reader as it was, and is `too_short` or `damaged` just as the table above says, unless its k is bad. That a peek fails with the same error is only tested.
 
 **Panics**
 - No input, width, count, boundary, k or table makes a `Reader`'s method, a read in `wide`, `Bits.slice` or `Bits.to_bytes` panic. Nor does building a table, or `size_of`.
-- Nor does a `Writer` panic when it writes a field or a code, aligns, reserves, fills or hands over bytes, by its own methods or through `wide`, so long as neither the stream nor what the call adds or fills is over 32 TiB. A negative width for `reserve`, or a boundary below 1 for `Writer.align`, is checked at run time and is a panic.
+- Nor does a `Writer` panic when it writes a field or a code, aligns, reserves, fills or hands over bytes, by its own methods or through `wide`, so long as the stream, and any width, boundary or bit string that it's given, is at most 2^48 bits (32 TiB). It does panic on a negative width for `reserve`, or a boundary below 1 for `Writer.align`.
 - No position makes `cut_to` panic, on a stream of up to 32 TiB that has been cut fewer than 2^63 - 1 times.
 
-The proofs assume the claims of Stet's standard library and of its package `big`, and say nothing about running out of memory.
+The proofs assume the claims of Stet's standard library and of its package `big`, and say nothing about running out of memory. A width or a boundary far below 32 TiB can use it all up and stop the program, so check one that comes from your input before you give it to a writer.
 
 ## What's only tested
 
 - That core/layout.stet, core/code_layout.stet and the spec functions in core/prefix.stet describe the intended format. The tests compare the package with examples that were worked by hand, and with a separate plain version, for every width up to 64 at every alignment for every k and code length, and on generated tables and lists of calls. test/longest_runs.stet tries runs of 2^32 bits and more.
 - Which error a refused call fails with, apart from a read of a code. Also the numbers in any error and its message, and how a `Bits` is printed.
 - That another writer's gap is told apart from an open one by its place, its width and its history.
-- That a cut's cost doesn't grow with what's kept. test/large_cuts.stet cuts after each of two million records.
+- That an accepted cut's cost doesn't grow with what's kept. test/large_cuts.stet cuts after each of two million records.
 
 ## Speed
 

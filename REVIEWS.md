@@ -19,3 +19,22 @@ I saw each of these. None breaks a rule as README.md and NOTES.md give it, but e
 5. **That refusal takes time for each later gap, though it keeps them all.** A cut to bit 5 of an open 32-bit gap took 30 ns with no gaps after it, and 27 ms with four million, open or filled. The ticket says that a cut's cost shouldn't grow with the gaps that are kept. Does that cover a refused cut? It would only matter if one were tried again and again.
 6. **A writer panics or runs out of memory on a wild width, where a reader returns an error.** `reserve(-1)`, `align(0)`, `align(2^56 + 1)` on an empty writer, and `wide.write_unsigned` with a width of 2^63 - 1 all panic. A width of 2^48 for `reserve` or `wide.write_unsigned` stops the program for lack of memory. A program that copies such numbers from its input has to check them first. Should the writer refuse them?
 7. **Filled gaps take memory while an earlier one is open.** Behind one open gap, ten million filled gaps of 8 bits peaked at 428 MB. The same bytes as plain fields took 13 MB. A file with one outer length and a length for each record has this shape. Is that acceptable?
+
+## 2027-01-06, of ebe243a: no bug found
+
+### What I tried
+The review above compared the package with a model. This one looked at real formats, other targets and callers' costs, mostly through separate programs that add the package.
+- Inflating 390 streams from zlib, with stored, fixed and dynamic blocks and flushes. Each gave the right data, and writing its fields and symbols again gave the same bytes. So did rewriting 26 bzip2 files, in high order, with each block spliced in unaligned.
+- A DEFLATE encoder that tries each block in codes, and cuts it back and stores it, with gaps for its lengths, if that's shorter. zlib read all 91 streams back, which had 117,139 cuts among them.
+- Five DEFLATE streams cut short at every bit, by a subreader. All 68,359 were too short, and none was called damaged.
+- The 97 tests pass as JavaScript, as Wasm and optimized. Both scripts in test/ pass as JavaScript and as Wasm.
+- A user's parser that says `must not panic`, and takes its widths, boundary, k and tables from its input, is proved and released. Sixteen tasks that shared one table each read their own symbols back.
+- Times at two or three sizes, for a sliding window of open gaps, repeated refusals, small takes after a large one, reading a writer's own bits between writes, repeated cuts of 5,000 bytes, and building and reading lopsided tables. Each grew in proportion. Only retrying a code didn't, as below.
+
+### For the owner to decide
+I saw each of these, and they add to the seven above. None breaks a rule as README.md and NOTES.md give it.
+
+8. **Retrying a number code in a long run of zeros takes minutes.** Each try scans the whole run. Reading Exp-Golomb with k = 0 from 1 MiB of zeros, and skipping a byte after each failure, took 151 s, against 10 s for 256 KiB. Adding 1 KiB of zeros and trying again after each `too_short` took 158 s to reach 32 MiB. It was told to wait for more every time, though no value fits after 65 zeros. The ticket for codes asked for `too_short` there, so I don't count it as a bug. But a zeroed part of a file or a hostile sender could cause it, and README.md doesn't warn of the cost. Reading each code from a subreader of at most 129 bits did the first job in 8 ms. Should such a run be `damaged` at once, or should a caller be able to limit it?
+9. **A spliced body can read back wrong, with no error.** Write a body of one bit, `align()`, and 171 in 8 bits, and splice it in at bit 3. A subreader that skips the bit, aligns and reads 8 bits gets 21 in high order and 88 in low, since it aligns by its parent's positions. Likewise, the byte 01 spliced from high order into low comes out as 80. NOTES.md has both rules, and the way around the first. Should README.md's entry for `write_bits` warn of them?
+10. **Trimming a record leaves its filled length wrong.** Write 4 bits, reserve 8, write 16, fill the gap with 16, and cut to 20. That's accepted, and the length still says 16 for a body of 8. The ticket asks for that, and a gap can't be filled twice, so an encoder has to trim before it fills. Should README.md say so?
+11. **One large value keeps its memory for the writer's life.** Writing 2^32 in Rice with k = 0 takes 512 MiB, and `finish` then peaks at 1 GiB. After `finish`, or a cut to 0, the program still held 512 MiB while it wrote and took one more byte. So an encoder that tries a poor k and cuts it back pays for good, unless it asks `size_of` first. Should a cut or `take_bytes` give memory back?

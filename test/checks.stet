@@ -1,0 +1,24 @@
+// For the scripts that measure their own time or memory, and so have to be built natively.
+
+import unix
+
+pub data Mismatch { job: Text }
+
+pub fn check(is_right: Bool, job: Str) {
+  if not is_right { fail Mismatch { job } }
+}
+
+// It counts the processor's time, since the other scripts run beside this one.
+pub fn check_time<E>(limit: Duration, job: Str, work: fn() fails E) {
+  start = usage().time
+  work()
+  taken = usage().time - start
+  check(taken < limit, "{job} in under {limit}, where it took {taken}")
+}
+
+type Usage { time: Duration }
+
+fn usage() -> Usage {
+  :ok(user, system, _) = Process.resource_usage() else panic("can't measure this process")
+  Usage { time: Duration.from_ms((user + system) / 1000) }
+}

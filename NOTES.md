@@ -16,6 +16,7 @@
 10. After a cut, the bytes that come out are just those that would have come out if the dropped bits had never been written, in either order.
 11. A cut that's refused changes nothing, and no position makes one panic.
 12. A gap that's been filled or dropped is never open again, even if a later gap has its place and its width.
+13. A code is called damaged only if no further bits could make it a value that fits.
 
 ## Other rules
 - A gap of no bits is never open. It holds nothing back, needn't be filled, and accepts an empty value any number of times, from any writer, even one that didn't reserve it.
@@ -30,6 +31,6 @@
 - `rewind` also goes forward, to a mark that was made before an earlier rewind. A reader and its subreaders accept each other's marks within their own limits.
 - A peek beyond the end fails, as a read does. It isn't padded with zeros.
 - A bad k is refused before anything else, whatever the value or the input.
-- A number code that's cut off is too short, even if its run already shows that its value can't fit.
+- A number code that's cut off within its last field is too short, even if that field's first bits already show that its value can't fit. Only its run can make it damaged early.
 - When a code is too short, the error's `wanted` is the fewest bits that it could take.
 - An unused symbol still counts as listed. So the pairs (4, 0), (4, 2) are refused, and so is a list of over 65,536 lengths, even if the extra ones are 0.

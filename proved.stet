@@ -141,6 +141,30 @@ pub fn size_is_refused_with_write(edit writer: Writer, coded: Coded) -> Bool {
   has_size
 }
 
+// A number is only called damaged if no further bits could mend it. So a decoder that gives up on
+// what has arrived so far never loses a value.
+pub fn damage_is_final(arrived: Reader, whole: Reader, code: NumberCode) -> Bool {
+  claim if goes_on_from(whole, arrived) { result }
+
+  _ = whole.peek_code(code) catch _ { return true }
+  var reader = arrived
+  _ = reader.read_code(code) catch e { return e is :too_short(_, _) }
+  true
+}
+
+pub fn signed_damage_is_final(arrived: Reader, whole: Reader, code: SignedCode) -> Bool {
+  claim if goes_on_from(whole, arrived) { result }
+
+  _ = whole.peek_signed_code(code) catch _ { return true }
+  var reader = arrived
+  _ = reader.read_signed_code(code) catch e { return e is :too_short(_, _) }
+  true
+}
+
+spec fn goes_on_from(whole: Reader, arrived: Reader) -> Bool {
+  arrived.unread().is_prefix_of(whole.unread()) and arrived.order() == whole.order()
+}
+
 // Past some length a position has to overflow. This one is 32 TiB.
 const max_bits = 1 << 48
 

@@ -74,6 +74,22 @@ pub spec fn is_whole(bits: [Bool], code: NumberCode) -> Bool {
   has_valid_k(code) and size_at(bits, code) <= bits.size
 }
 
+// Returns the longest run that the code of a 64-bit value can open with, signed or not.
+pub spec fn longest_run(code: NumberCode) -> Int {
+  require has_valid_k(code)
+
+  match code {
+    :unary_of_zeros | :unary_of_ones => (1 << 64) - 1
+    :rice(k) => (1 << (64 - k)) - 1
+    :exp_golomb(k) => 64 - k
+  }
+}
+
+// Whether the bits end before the code does, and its run isn't too long yet.
+pub spec fn is_too_short(bits: [Bool], code: NumberCode) -> Bool {
+  has_valid_k(code) and not is_whole(bits, code) and run_at(bits, code) <= longest_run(code)
+}
+
 // Returns the code's number, however large.
 pub spec fn number_at(bits: [Bool], code: NumberCode, order: Order) -> Int {
   require is_whole(bits, code)

@@ -4,8 +4,12 @@
 // here, and none can cause a panic.
 must not panic
 
+import cost
+
 import ./bits { Bits }
-import ./code_layout { has_valid_k, is_whole, number_at, size_at, unsigned_form, value_for }
+import ./code_layout {
+  has_valid_k, is_too_short, is_whole, longest_run, number_at, size_at, unsigned_form, value_for,
+}
 import ./codes { NumberCode, SignedCode }
 import ./fields { Order }
 import ./layout { is_signed_of, is_unsigned_of, signed, unpacked, unsigned }
@@ -145,8 +149,9 @@ pub inline fn Reader.read_code(edit self, code: NumberCode) -> u64 fails ReadErr
   claim @has_advanced(old self, if succeeds { size_at(bits, code) } else { 0 })
   claim if succeeds { result == (old self).number(code) }
   claim (fails :bad_k(_)) == not has_valid_k(code)
-  claim (fails :too_short(_, _)) == (has_valid_k(code) and not is_whole(bits, code))
-  claim if fails and is_whole(bits, code) { fails :damaged(_) }
+  claim (fails :too_short(_, _)) == is_too_short(bits, code)
+  claim if fails and has_valid_k(code) and not is_too_short(bits, code) { fails :damaged(_) }
+  claim cost.steps() <= max_steps(code)
 
   (number, size) = @next_number(code)
   value = u64.of(number) else fail :damaged(@position)
@@ -163,8 +168,9 @@ pub inline fn Reader.read_signed_code(edit self, code: SignedCode) -> Int fails 
   claim @has_advanced(old self, if succeeds { size_at(bits, form) } else { 0 })
   claim if succeeds { result == (old self).signed_number(code) }
   claim (fails :bad_k(_)) == not has_valid_k(form)
-  claim (fails :too_short(_, _)) == (has_valid_k(form) and not is_whole(bits, form))
-  claim if fails and is_whole(bits, form) { fails :damaged(_) }
+  claim (fails :too_short(_, _)) == is_too_short(bits, form)
+  claim if fails and has_valid_k(form) and not is_too_short(bits, form) { fails :damaged(_) }
+  claim cost.steps() <= max_steps(form)
 
   (number, size) = @next_number(code.unsigned())
   value = code.value(number) else fail :damaged(@position)
@@ -300,6 +306,11 @@ pub inline fn Reader.subreader(edit self, count: Int) -> Reader fails ReadError 
 inline fn Reader.check_available(self, count: Int) fails ReadError {
   if count < 0 { fail :negative_count(count) }
   if count > @remaining() { fail :too_short(count, @remaining()) }
+}
+
+// Returns the most work that reading a number takes, which doesn't depend on the input.
+spec fn max_steps(code: NumberCode) -> Int {
+  if has_valid_k(code) { longest_run(code) / 64 + 50 } else { 50 }
 }
 
 // Returns the bits that are left. Every value that's read is claimed to depend on just these, so a

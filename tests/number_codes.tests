@@ -99,12 +99,14 @@ test "a bad k is refused everywhere" {
   expect reader.position == 0
 }
 
-// Checks that a code is damaged when it's whole, and too short wherever it's cut off.
+// Checks that a code is damaged when it's whole, or its run is longer than the largest value's, and
+// too short wherever else it's cut off.
 fn check_damaged(bits: [Bool], code: NumberCode, order: Order) {
+  longest = run_of(number_bits(u64.max_value(), code, order))
   bytes = plain.pack(bits, order)
   for size in 0..=bits.size {
     var reader = Reader.new(bytes, order).subreader(size)
-    if size < bits.size {
+    if size < bits.size and run_of(bits[..size]) <= longest {
       expect reader.read_code(code) fails :too_short(_, size)
     } else {
       expect reader.peek_code(code) fails :damaged(0)
@@ -115,15 +117,17 @@ fn check_damaged(bits: [Bool], code: NumberCode, order: Order) {
   }
 }
 
-test "a number that doesn't fit is damaged only once its code is whole" {
+fn run_of(bits: [Bool]) -> Int { bits.find(true) else bits.size }
+
+test "a number that doesn't fit is damaged once its code is whole or its run is too long" {
   order = each(Order.all)
-  for k in [0, 1, 31, 63] {
+  for k in 0..=63 {
     for number in [power(64), power(65) - power(k) - 1, power(65) - power(k), power(100)] {
       check_damaged(number_bits(number, :exp_golomb(k), order), :exp_golomb(k), order)
     }
   }
 
-  for k in [57, 62, 63] {
+  for k in 55..=63 {
     check_damaged(number_bits(power(64), :rice(k), order), :rice(k), order)
   }
 
@@ -135,7 +139,7 @@ test "a run that reaches the end is too short, by at least the rest of its code"
   reader = Reader.new(bytes, each(Order.all))
   expect reader.peek_code(:unary_of_zeros) fails :too_short(161, 160)
   expect reader.peek_code(:rice(3)) fails :too_short(164, 160)
-  expect reader.peek_code(:exp_golomb(3)) fails :too_short(324, 160)
+  expect Reader.new(bytes[..7], reader.order()).peek_code(:exp_golomb(3)) fails :too_short(116, 56)
   expect Reader.new([0xff], :msb_first).peek_code(:unary_of_ones) fails :too_short(9, 8)
   expect Reader.new([], :msb_first).peek_code(:unary_of_ones) fails :too_short(1, 0)
 }

@@ -84,11 +84,12 @@ pub fn read_signed(bits: [Bool], code: SignedCode, order: Order) -> Outcome {
 fn read_any_number(bits: [Bool], code: NumberCode, order: Order) -> Outcome {
   k = if code is :rice(given) | :exp_golomb(given) { given } else { 0 }
   if not 0 <= k <= 63 { return Outcome { answer: :bad_k } }
-  run = bits.find(code != :unary_of_ones) else return too_short
+  run = bits.find(code != :unary_of_ones) else bits.size
+  if code is :exp_golomb(_) and run > 64 - k { return damaged }
+  if code is :rice(_) and run >= power(64 - k) { return damaged }
   width = if code is :exp_golomb(_) { run + k } else { k }
   size = run + 1 + width
   if size > bits.size { return too_short }
-  if width > 100 { return damaged }  // An i128 might not hold it.
   base = if code is :exp_golomb(_) { power(width) - power(k) } else { run * power(k) }
   Outcome { answer: :found(base + plain.unsigned(bits[run + 1..size], order)), size }
 }

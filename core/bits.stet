@@ -1,5 +1,7 @@
 // A string of bits that can begin and end anywhere in some bytes.
 
+import cost
+
 import ./code_layout
 import ./fields { Order, Width, window_size }
 import ./layout { are_zero, is_unsigned_of, replaced, unpacked, zeros, unsigned }
@@ -65,6 +67,7 @@ internal inline fn Bits.field(self, position: Int, width: Width) -> u64 {
 
   claim word_bits(result, width, @order) == field
   claim result == unsigned(field, @order)
+  claim cost.steps() <= 0
 
   fields.load(@bytes, @offset + position, width, @order)
 }
@@ -87,11 +90,15 @@ internal inline fn Bits.window(self, position: Int, width: Width) -> u32 {
   fields.to_top(@field(position, width), width, @order)
 }
 
-// Counts the bits from start on that equal this one, up to the first that doesn't, or the end.
-internal inline fn Bits.run_length(self, start: Int, end: Int, bit: Bool) -> Int {
+// Counts the bits from start on that equal this one, up to the first that doesn't, or the end. It
+// may stop early once the count is over the limit.
+internal inline fn Bits.run_length(self, start: Int, end: Int, bit: Bool, limit: u64) -> Int {
   require 0 <= start <= end <= @size
+  spec run = code_layout.leading(@list()[start..end], bit)
+
   claim 0 <= result <= end - start
-  claim result == code_layout.leading(@list()[start..end], bit)
+  claim result == run or limit < result <= run
+  claim cost.steps() <= limit / 64 + 2
 
   // Whole words come first, since a fixed width makes them cheaper to load.
   var position = start
@@ -101,6 +108,7 @@ internal inline fn Bits.run_length(self, start: Int, end: Int, bit: Bool) -> Int
     count = fields.run_length(@field(position, 64), 64, bit, @order)
     if count < 64 { return position - start + count }
     position += 64
+    if u64(position - start) > limit { return position - start }
   }
 
   position

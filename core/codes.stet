@@ -80,6 +80,14 @@ internal inline fn NumberCode.parts(self, number: i128) -> Parts fails WriteErro
   Parts { run: Int(run), field: u64(number) - (run << k), width: k }
 }
 
+// No value fits after a longer run than this.
+internal inline fn NumberCode.run_limit(self) -> u64 {
+  require @is_valid()
+  claim result == code_layout.longest_run(self)
+
+  if self is :exp_golomb(k) { u64(fields.max_width - k) } else { u64.max_value() >> @k() }
+}
+
 // Returns the width of the field that follows a run of this length.
 internal inline fn NumberCode.field_width(self, run: Int) -> Int {
   require @is_valid(), 0 <= run <= max_input_bits

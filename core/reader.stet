@@ -8,7 +8,8 @@ import cost
 
 import ./bits { Bits }
 import ./code_layout {
-  has_valid_k, is_too_short, is_whole, longest_run, number_at, size_at, unsigned_form, value_for,
+  has_valid_k, is_too_short, is_whole, longest_run, number_at, run_at, size_at, unsigned_form,
+  value_for,
 }
 import ./codes { NumberCode, SignedCode }
 import ./fields { Order }
@@ -141,7 +142,8 @@ pub inline fn Reader.peek_signed_code(self, code: SignedCode) -> Int fails ReadE
   ahead.read_signed_code(code)
 }
 
-// Reads a number in unary, Rice or Exp-Golomb. A whole code whose value doesn't fit is damaged.
+// Reads a number in unary, Rice or Exp-Golomb. It's damaged if it's whole and its value doesn't
+// fit, or if its run is already too long for any value that does.
 pub inline fn Reader.read_code(edit self, code: NumberCode) -> u64 fails ReadError {
   spec bits = (old self).unread()
 
@@ -187,15 +189,21 @@ inline fn Reader.next_number(self, code: NumberCode) -> (i128, Int) fails ReadEr
   }
 
   claim (fails :bad_k(_)) == not has_valid_k(code)
-  claim (fails :too_short(_, _)) == (has_valid_k(code) and not is_whole(@unread(), code))
-  claim if fails and is_whole(@unread(), code) { fails :damaged(_) and @number(code) > 1 << 64 }
+  claim (fails :too_short(_, _)) == is_too_short(@unread(), code)
+  claim (fails :damaged(_)) == (has_valid_k(code) and run_at(@unread(), code) > longest_run(code))
+  claim if fails and is_whole(@unread(), code) {
+    fails :damaged(_) and @number(code) >= (1 << 64) + Int(code is :exp_golomb(_))
+  }
+
+  claim cost.steps() <= max_steps(code)
 
   if not code.is_valid() { fail :bad_k(code.k()) }
-  run = @input.run_length(@position, @end, code.run_bit())
+  limit = code.run_limit()
+  run = @input.run_length(@position, @end, code.run_bit(), limit)
+  if u64(run) > limit { fail :damaged(@position) }
   width = code.field_width(run)
   size = run + 1 + width
   @check_available(size)
-  if width > fields.max_width { fail :damaged(@position) }
   (code.number(run, @input.field(@position + run + 1, width)), size)
 }
 
@@ -310,7 +318,7 @@ inline fn Reader.check_available(self, count: Int) fails ReadError {
 
 // Returns the most work that reading a number takes, which doesn't depend on the input.
 spec fn max_steps(code: NumberCode) -> Int {
-  if has_valid_k(code) { longest_run(code) / 64 + 50 } else { 50 }
+  if has_valid_k(code) { longest_run(code) / 64 + 2 } else { 0 }
 }
 
 // Returns the bits that are left. Every value that's read is claimed to depend on just these, so a

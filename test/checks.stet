@@ -16,9 +16,14 @@ pub fn check_time<E>(limit: Duration, job: Str, work: fn() fails E) {
   check(taken < limit, "{job} in under {limit}, where it took {taken}")
 }
 
-type Usage { time: Duration }
+pub fn check_peak_memory(limit_bytes: Int) {
+  peak = usage().peak_bytes
+  check(peak < limit_bytes, "staying under {limit_bytes >> 20} MiB, where it took {peak >> 20}")
+}
+
+type Usage { time: Duration, peak_bytes: Int }
 
 fn usage() -> Usage {
-  :ok(user, system, _) = Process.resource_usage() else panic("can't measure this process")
-  Usage { time: Duration.from_ms((user + system) / 1000) }
+  :ok(user, system, peak_bytes) = Process.resource_usage() else panic("can't measure this process")
+  Usage { time: Duration.from_ms((user + system) / 1000), peak_bytes }
 }

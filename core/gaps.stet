@@ -10,6 +10,8 @@ pub type Gap { serial: Size, era: Int, pub readonly position: Size, pub readonly
 // from.
 pub fn Gap.end(self) -> Int { @position + @width }
 
+const spare_slots = 4096
+
 type Slot { era: Int, position: Size, width: Size, is_open: Bool } where width > 0
 
 fn Slot.end(self) -> Int { @position + @width }
@@ -22,6 +24,8 @@ pub type Gaps { slots: Deque<Slot>, first_serial: Size, pub readonly era: Int }
   // There can't have been more gaps than bits, which keeps the serial numbers from overflowing.
   claim every i in 0..@slots.size { @first_serial + i <= @slots[i].position }
   claim every i in 0..@slots.size { @slots[i].era <= @era }
+  // Filled gaps don't pile up.
+  claim @slots.size <= 4 * @slots.items().count(slot => slot.is_open) + spare_slots
   // No two gaps overlap.
   claim every i in 0..@slots.size {
     every j in 0..i { @slots[j].end() <= @slots[i].position }

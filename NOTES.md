@@ -17,6 +17,7 @@
 11. A cut that's refused changes nothing, and no position makes one panic.
 12. A gap that's been filled or dropped is never open again, even if a later gap has its place and its width.
 13. A code is called damaged only if no further bits could make it a value that fits.
+14. The memory for gaps follows how many are open, in whatever sequence they're filled.
 
 ## Other rules
 - A gap of no bits is never open. It holds nothing back, needn't be filled, and accepts an empty value any number of times, from any writer, even one that didn't reserve it.

@@ -5,6 +5,7 @@ import random
 
 const field_count = 50_000_000
 const gap_count = 5_000_000
+const record_count = 1 << 24
 const cut_count = 10_000_000
 const splice_bytes = 256 << 20
 
@@ -78,6 +79,24 @@ fn time_gaps(is_reversed: Bool) {
   }
 }
 
+// Each record has a length and a body, and the bytes are taken after every so many records.
+fn time_stream(batch: Int) {
+  start = Clock.monotonic()
+  var writer = Writer.new(:msb_first), sent = 0
+  for _ in 0..record_count / batch {
+    for _ in 0..batch {
+      length = writer.reserve(13)
+      writer.write_unsigned(215, 51)
+      writer.fill_unsigned(length, 51)
+    }
+
+    sent += writer.take_bytes().size
+  }
+
+  report("stream records, taking {8 * batch} bytes at a time", start, record_count, "record")
+  if sent != 8 * record_count { fail Mismatch {} }
+}
+
 // Each record is begun and dropped, behind some gaps that stay open and hold all their bits back.
 fn time_cuts(kept_gaps: Int) {
   var writer = Writer.new(:msb_first)
@@ -117,6 +136,7 @@ fn main() {
 
   time_gaps(false)
   time_gaps(true)
+  for batch in [1, 1 << 13, 1 << 17, 1 << 20] { time_stream(batch) }
   time_cuts(0)
   time_cuts(gap_count)
 

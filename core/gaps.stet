@@ -1,6 +1,6 @@
-// Keeps track of which of a writer's gaps are still open. Each call takes constant time, amortized,
-// whatever the sequence in which the gaps are filled, except that a cut also visits the gaps after
-// its position.
+// Keeps track of which of a writer's gaps are still open, in memory that follows how many are. Each
+// call takes at most logarithmic time, amortized, whatever the sequence in which the gaps are
+// filled, except that a cut also visits the gaps after its position.
 
 // Some bits that a writer has reserved. Use it only with that writer, since nothing else tells it
 // from another writer's gap with the same place and history.
@@ -10,39 +10,72 @@ pub type Gap { serial: Size, era: Int, pub readonly position: Size, pub readonly
 // from.
 pub fn Gap.end(self) -> Int { @position + @width }
 
+// A list that hasn't held more slots than this isn't shrunk, so that a steady stream keeps its
+// allocation.
 const spare_slots = 4096
 
-type Slot { era: Int, position: Size, width: Size, is_open: Bool } where width > 0
+type Slot { gap: Gap, is_open: Bool } where gap.width > 0
 
-fn Slot.end(self) -> Int { @position + @width }
+fn Slot.holds_open(self, gap: Gap) -> Bool { @is_open and @gap == gap }
 
-// There's a slot for each gap from the earliest open one on, so a gap's serial number finds its
-// slot. After a cut, a new gap can have the serial number, place and width of one that was dropped.
-// So each cut begins a new era, and a gap only matches a slot of its own era.
-pub type Gaps { slots: Deque<Slot>, first_serial: Size, pub readonly era: Int }
-  claim @slots.size == 0 or @slots[0].is_open
+// The slots are in the sequence of the stream, and a filled gap keeps its slot until the next
+// sweep. After a cut, a new gap can have the serial number, place and width of one that was
+// dropped. So each cut begins a new era, and a gap only matches a slot of its own era.
+pub type Gaps {
+  slots: List<Slot>,
+  first_open: Size,
+  open_count: Size,
+  // The most slots that the list has held since it was last shrunk, which its memory follows.
+  most_slots: Size,
+  next_serial: Size,
+  pub readonly era: Int,
+}
+  claim @first_open <= @slots.size <= @most_slots
+  claim every i in 0..@first_open { not @slots[i].is_open }
+  claim @first_open == @slots.size or @slots[@first_open].is_open
+  claim @open_count == @slots.count(slot => slot.is_open)
   // There can't have been more gaps than bits, which keeps the serial numbers from overflowing.
-  claim every i in 0..@slots.size { @first_serial + i <= @slots[i].position }
-  claim every i in 0..@slots.size { @slots[i].era <= @era }
-  // Filled gaps don't pile up.
-  claim @slots.size <= 4 * @slots.items().count(slot => slot.is_open) + spare_slots
+  claim every slot in @slots { slot.gap.serial <= slot.gap.position }
+  claim every slot in @slots { slot.gap.era <= @era }
   // No two gaps overlap.
   claim every i in 0..@slots.size {
-    every j in 0..i { @slots[j].end() <= @slots[i].position }
+    every j in 0..i { @slots[j].gap.end() <= @slots[i].gap.position }
   }
 
 pub fn Gaps.new() -> Gaps {
   claim every gap: Gap { not result.is_open(gap) }
 
-  Gaps { slots: Deque(), first_serial: 0, era: 0 }
+  Gaps { slots: [], first_open: 0, open_count: 0, most_slots: 0, next_serial: 0, era: 0 }
 }
 
 pub fn Gaps.is_open(self, gap: Gap) -> Bool {
-  @slots.get(gap.serial - @first_serial) is some(slot)
-    and slot.is_open
-    and slot.era == gap.era
-    and slot.position == gap.position
-    and slot.width == gap.width
+  claim result == any slot in @slots { slot.holds_open(gap) }
+
+  @find_open(gap) is not none
+}
+
+// Returns the index of the gap's slot, or none if it isn't open.
+inline fn Gaps.find_open(self, gap: Gap) -> Int? {
+  claim if result is some(index) { 0 <= index < @slots.size and @slots[index].holds_open(gap) }
+  claim every i in 0..@slots.size {
+    if @slots[i].holds_open(gap) { result == i }
+  }
+
+  // The serial number gives the index, unless a later slot has been swept away.
+  last = try @slots.last()
+  guess = @slots.size - 1 - (last.gap.serial - gap.serial)
+  if @slots.get(guess) is some(slot) and slot.holds_open(gap) { return guess }
+
+  index = @count_before(gap.position)
+  if @slots.get(index) is some(slot) and slot.holds_open(gap) { index } else { none }
+}
+
+// Counts the slots that end at or before this position.
+fn Gaps.count_before(self, position: Int) -> Int {
+  claim 0 <= result <= @slots.size
+  claim every i in 0..@slots.size { (i < result) == (@slots[i].gap.end() <= position) }
+
+  @slots.partition_point(slot => slot.gap.end() <= position)
 }
 
 // Returns the earliest open gap.
@@ -52,13 +85,13 @@ pub fn Gaps.first(self) -> Gap? {
     if @is_open(gap) { result is some(first) and first.position <= gap.position }
   }
 
-  if @slots.is_empty() { none } else { @gap_at(0) }
+  @slots.get(@first_open)?.gap
 }
 
 // A gap of no bits overlaps no byte and has nothing to wait for, so it's never open.
 pub fn Gaps.open(edit self, position: Size, width: Size) -> Gap {
-  require @slots.size == 0 or @slots[@slots.size - 1].end() <= position
-  require @first_serial + @slots.size <= position
+  require @slots.size == 0 or @slots[@slots.size - 1].gap.end() <= position
+  require @next_serial <= position
   claim result.position == position and result.width == width
   claim not (old self).has_passed(result, position)
   claim every gap: Gap {
@@ -66,42 +99,43 @@ pub fn Gaps.open(edit self, position: Size, width: Size) -> Gap {
   }
 
   claim if (old self).are_before(position) { @are_before(position + width) }
+  claim if (old self).is_compact() { @is_compact() }
 
-  gap = Gap { serial: @first_serial + @slots.size, era: @era, position, width }
+  gap = Gap { serial: @next_serial, era: @era, position, width }
   if width > 0 {
-    @slots.push_back(Slot { era: @era, position, width, is_open: true })
+    @slots.push(Slot { gap, is_open: true })
+    @open_count += 1
+    @most_slots = max(@most_slots, @slots.size)
+    @next_serial += 1
   }
 
   gap
 }
 
-pub fn Gaps.close(edit self, closed: Gap) {
-  require @is_open(closed)
+// Returns false if the gap isn't open.
+pub fn Gaps.close(edit self, closed: Gap) -> Bool {
+  claim result == (old self).is_open(closed)
+  claim if result { @is_compact() } else { identical(self, old self) }
   claim every gap: Gap { @is_open(gap) == ((old self).is_open(gap) and gap != closed) }
   claim every gap: Gap {
-    if @is_open(gap) { gap.end() <= closed.position or closed.end() <= gap.position }
+    if result and @is_open(gap) { gap.end() <= closed.position or closed.end() <= gap.position }
   }
 
   claim every position: Int {
     if (old self).are_before(position) { @are_before(position) }
   }
 
-  @slots[closed.serial - @first_serial].is_open = false
-  spec marked = @slots.items()
-  while @slots.first() is some(slot) and not slot.is_open {
-    spec dropped = @first_serial - old @first_serial
+  index = @find_open(closed) else return false
+  @slots[index].is_open = false
+  @open_count -= 1
+  while @slots.get(@first_open) is some(slot) and not slot.is_open {
+    invariant @first_open <= @slots.size and every i in 0..@first_open { not @slots[i].is_open }
 
-    invariant 0 <= dropped <= marked.size and @slots.items() == marked[dropped..]
-
-    // Only closed slots are dropped, so no open gap is forgotten.
-    invariant every i in 0..dropped { not marked[i].is_open }
-
-    @slots.pop_front()
-    @first_serial += 1
+    @first_open += 1
   }
 
-  spec count = @first_serial - old @first_serial
-  prove every i in 0..@slots.size { @slots[i] == marked[i + count] }
+  @sweep_if_due()
+  true
 }
 
 // Returns the open gap that has bits both before this position and from it on.
@@ -113,8 +147,8 @@ pub fn Gaps.open_across(self, position: Int) -> Gap? {
 
   for index in reverse 0..@slots.size {
     slot = @slots[index]
-    if slot.end() <= position { break }
-    if slot.is_open and slot.position < position { return @gap_at(index) }
+    if slot.gap.end() <= position { break }
+    if slot.is_open and slot.gap.position < position { return slot.gap }
   }
 
   none
@@ -126,32 +160,59 @@ pub fn Gaps.cut_to(edit self, position: Size) {
     @is_open(gap) == ((old self).is_open(gap) and gap.end() <= position)
   }
 
-  claim @are_before(position) and @era == old @era + 1
+  claim @are_before(position) and @era == old @era + 1 and @is_compact()
 
-  spec before = @slots.items()
-  while @slots.last() is some(slot) and slot.end() > position {
-    invariant @slots.size <= before.size and @slots.items() == before[..@slots.size]
+  while @slots.last() is some(slot) and slot.gap.end() > position {
+    invariant @slots.size <= (old @slots).size and @slots == (old @slots)[..@slots.size]
+    invariant @open_count == @slots.count(each => each.is_open)
+    invariant every i in @slots.size..(old @slots).size { (old @slots)[i].gap.end() > position }
 
-    @slots.pop_back()
+    if slot.is_open { @open_count -= 1 }
+    @slots.pop()
   }
 
-  // The gaps that were counted may be gone too, and the count has to stay within the bits.
-  if @slots.is_empty() { @first_serial = 0 }
+  @first_open = min(@first_open, @slots.size)
+
+  // The count goes back too, since it has to stay within the bits.
+  @next_serial = if @open_count > 0 and @slots.last() is some(slot) {
+    slot.gap.serial + 1
+  } else {
+    0
+  }
+
   @era += 1
+  @sweep_if_due()
 }
 
-inline fn Gaps.gap_at(self, index: Int) -> Gap {
-  require 0 <= index < @slots.size
+// Drops the filled gaps' slots if no gap is open. If under a quarter of the room is needed, it
+// frees the rest too. The gaps that were filled or dropped since the last time pay for that work.
+inline fn Gaps.sweep_if_due(edit self) {
+  claim @is_compact()
+  claim every gap: Gap { @is_open(gap) == (old self).is_open(gap) }
+  claim every position: Int {
+    if (old self).are_before(position) { @are_before(position) }
+  }
 
-  slot = @slots[index]
-  Gap { serial: @first_serial + index, era: slot.era, position: slot.position, width: slot.width }
+  if @open_count == 0 {
+    @slots.clear()
+    @first_open = 0
+  }
+
+  if @most_slots > 4 * @open_count + spare_slots {
+    @slots.retain(slot => slot.is_open)
+    @slots.shrink_to_fit()
+    @first_open = 0
+    @most_slots = @slots.size
+  }
 }
+
+// Whether filled and dropped gaps haven't piled up.
+pub spec fn Gaps.is_compact(self) -> Bool { @most_slots <= 4 * @open_count + spare_slots }
 
 // Whether every gap that has a slot ends at or before this position, and the next serial
 // number is no larger than it.
 pub spec fn Gaps.are_before(self, position: Int) -> Bool {
-  @first_serial + @slots.size <= position
-    and every i in 0..@slots.size { @slots[i].end() <= position }
+  @next_serial <= position and every i in 0..@slots.size { @slots[i].gap.end() <= position }
 }
 
 // Whether a writer at this position is too far on to reserve this gap.

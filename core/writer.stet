@@ -22,6 +22,7 @@ pub type Writer {
   claim @dropped_bytes <= @released_bytes
     and 8 * @released_bytes <= 8 * @dropped_bytes + @buffer.size
   claim @gaps.are_before(8 * @dropped_bytes + @buffer.size)
+  claim @gaps.is_compact()
   // No byte is released while it overlaps an unfilled gap.
   claim every gap: Gap {
     if @gaps.is_open(gap) { 8 * @released_bytes <= gap.position }
@@ -210,8 +211,7 @@ fn Writer.fill_field(edit self, gap: Gap, field: u64) fails WriteError {
 }
 
 fn Writer.close(edit self, gap: Gap) fails WriteError {
-  if not @is_open(gap) { fail :gap_not_open(gap.position) }
-  @gaps.close(gap)
+  if not @gaps.close(gap) { fail :gap_not_open(gap.position) }
 }
 
 // Drops everything from this position on, gaps included, and goes on from there. It's refused if

@@ -143,3 +143,19 @@ test "a gap stays in its place while the bytes before it are dropped" {
   writer.fill_unsigned(gap, 0x32)
   expect writer.finish() == [0x21, 0x43]
 }
+
+test "thousands of gaps are each filled once, in a scattered sequence" {
+  count = 10_007  // It's prime, so any stride reaches every gap.
+  stride = each(1, 37, count - 1)
+  var writer = Writer.new(:msb_first), bytes = List<u8>()
+  expected = plain.noise(count)
+  gaps = List.filled_by(count, _ => writer.reserve(8))
+  for turn in 0..count {
+    index = turn * stride % count
+    writer.fill_unsigned(gaps[index], expected[index])
+    expect writer.fill_unsigned(gaps[turn / 2 * stride % count], 0) fails :gap_not_open(_)
+    bytes.append(writer.take_bytes())
+  }
+
+  expect bytes == expected
+}

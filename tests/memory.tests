@@ -35,7 +35,7 @@ test "the memory for gaps follows how many are open" (steps: [GapStep; 6]) {
         :fill(eighths, is_from_last, leaves_some) => {
           for index in 0..open.size * eighths / 8 {
             if leaves_some and index % 100 == 0 { continue }
-            gaps.close(open[if is_from_last { open.size - 1 - index } else { index }])
+            expect gaps.close(open[if is_from_last { open.size - 1 - index } else { index }])
           }
         }
         :cut(eighths) => {

@@ -1,6 +1,6 @@
 // Keeps track of which of a writer's gaps are still open, in memory that follows how many are. Each
 // call takes at most logarithmic time, amortized, whatever the sequence in which the gaps are
-// filled, except that a cut also visits the gaps after its position.
+// filled or dropped.
 
 // Some bits that a writer has reserved. Use it only with that writer, since nothing else tells it
 // from another writer's gap with the same place and history.
@@ -145,13 +145,8 @@ pub fn Gaps.open_across(self, position: Int) -> Gap? {
     if @is_open(gap) and gap.position < position < gap.end() { result is not none }
   }
 
-  for index in reverse 0..@slots.size {
-    slot = @slots[index]
-    if slot.gap.end() <= position { break }
-    if slot.is_open and slot.gap.position < position { return slot.gap }
-  }
-
-  none
+  slot = try @slots.get(@count_before(position))
+  if slot.is_open and slot.gap.position < position { slot.gap } else { none }
 }
 
 // Forgets every gap that has a bit at or after this position.

@@ -2,8 +2,10 @@
 
 pub type WriteError =
   | too_wide(needed: Int, width: Int)
-  | bad_width(Int)                     // For a number of over 64 bits, use the module `wide`.
-  | negative_width(Int)                // The calls in `wide` have no upper limit.
+  | bad_width(Int)       // For a number of over 64 bits, use the module `wide`.
+  | negative_width(Int)  // This and the next are for a gap or a big number.
+  | width_over_limit(Int)
+  | bad_boundary(Int)
   | wrong_size(size: Int, width: Int)  // A bit string has to fill its gap exactly.
   | gap_not_open(position: Int)
   | unfilled_gap(position: Int)
@@ -22,6 +24,8 @@ WriteError is Shown {
         "the value needs {needed.with_noun("bit", "bits")}, but its field has {width}"
       :bad_width(width) => "this call takes a width from 0 to 64, and not {width}"
       :negative_width(width) => "can't write a field of {width} bits, which is negative"
+      :width_over_limit(width) => "can't write a field of {width} bits, since the limit is 2^32"
+      :bad_boundary(boundary) => "a writer takes a boundary from 1 to 2^32, and not {boundary}"
       :wrong_size(size, width) =>
         "a string of {size.with_noun("bit", "bits")} can't fill a gap of {width}"
       :gap_not_open(position) =>

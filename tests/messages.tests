@@ -12,6 +12,9 @@ test "each failure says what went wrong" {
   expect "{WriteError.too_wide(9, 8)}" == "the value needs 9 bits, but its field has 8"
   expect "{WriteError.bad_width(-1)}" == "this call takes a width from 0 to 64, and not -1"
   expect "{WriteError.negative_width(-2)}" == "can't write a field of -2 bits, which is negative"
+  expect "{WriteError.width_over_limit(5_000_000_000)}"
+    == "can't write a field of 5000000000 bits, since the limit is 2^32"
+  expect "{WriteError.bad_boundary(0)}" == "a writer takes a boundary from 1 to 2^32, and not 0"
   expect "{WriteError.wrong_size(8, 16)}" == "a string of 8 bits can't fill a gap of 16"
   expect "{WriteError.unfilled_gap(9)}" == "the gap at bit 9 hasn't been filled"
   expect "{WriteError.gap_not_open(9)}"

@@ -17,15 +17,15 @@ pub type Value = unsigned(u64) | signed(Int) | big_unsigned(Nat) | big_signed(In
 // A value, and the variable-length code that it's in.
 pub type Coded = unsigned(u64, NumberCode) | signed(Int, SignedCode) | symbol(Int, PrefixTable)
 
-// Every call that changes a writer.
+// Every call that changes a writer. Its numbers are plain Ints, as a ReadCall's are.
 pub type Call =
   | write(Value, width: Int)
   | write_code(Coded)
   | write_bit(Bool)
   | write_bits(Bits)
   | write_bytes([u8])
-  | align(bitio.Boundary)
-  | reserve(width: Size)
+  | align(Int)
+  | reserve(width: Int)
   | fill(Gap, Value)
   | fill_bits(Gap, Bits)
   | cut_to(Int)
@@ -179,8 +179,8 @@ pub fn writer_never_panics(edit writer: Writer, call: Call) fails WriteError {
     :write_bit(bit) => writer.write_bit(bit)
     :write_bits(bits) => if bits.size <= max_bits { writer.write_bits(bits) }
     :write_bytes(bytes) => if 8 * bytes.size <= max_bits { writer.write_bytes(bytes) }
-    :align(boundary) => if boundary <= max_bits { writer.align(boundary) }
-    :reserve(width) => if width <= max_bits { _ = writer.reserve(width) }
+    :align(boundary) => writer.align(boundary)
+    :reserve(width) => _ = writer.reserve(width)
     :fill(gap, :unsigned(number)) => writer.fill_unsigned(gap, number)
     :fill(gap, :signed(number)) => writer.fill_signed(gap, number)
     :fill_bits(gap, bits) => writer.fill_bits(gap, bits)
@@ -197,10 +197,8 @@ pub fn wide_never_panics(edit writer: Writer, call: Call) fails WriteError {
   claim never panics
 
   match call {
-    :write(_, width) if width > max_bits => {}
     :write(:big_unsigned(number), width) => wide.write_unsigned(edit writer, number, width)
     :write(:big_signed(number), width) => wide.write_signed(edit writer, number, width)
-    :fill(gap, _) if gap.width > max_bits => {}
     :fill(gap, :big_unsigned(number)) => wide.fill_unsigned(edit writer, gap, number)
     :fill(gap, :big_signed(number)) => wide.fill_signed(edit writer, gap, number)
     else => {}
@@ -337,6 +335,10 @@ fn Stream.make(edit self, call: Call, start: Int, width: Int) fails WriteError {
   }
 
   claim if succeeds and call is :finish { @writer.held().size == 0 }
+
+  // Running out of memory isn't a panic, so this says that no width or boundary can ask for it all.
+  claim call is :write_bits(_) | :write_bytes(_) | :write_code(_)
+    or @writer.position() <= (old self).writer.position() + (1 << 32)
 
   match call {
     :write(value, size) => write(edit @writer, value, size)

@@ -10,7 +10,7 @@ import ./core/layout { as_signed, is_signed_of, is_unsigned_of, signed, unpacked
 import ./core/numbers
 
 pub fn write_unsigned(edit writer: Writer, value: Nat, width: Int) fails WriteError {
-  claim succeeds == is_unsigned_of(value.value(), width)
+  claim succeeds == (width <= 1 << 32 and is_unsigned_of(value.value(), width))
   claim if succeeds {
     unsigned(writer.newest(width), writer.order()) == value.value()
   }
@@ -27,7 +27,7 @@ pub fn write_unsigned(edit writer: Writer, value: Nat, width: Int) fails WriteEr
 }
 
 pub fn write_signed(edit writer: Writer, value: Integer, width: Int) fails WriteError {
-  claim succeeds == is_signed_of(value.value(), width)
+  claim succeeds == (width <= 1 << 32 and is_signed_of(value.value(), width))
   claim if succeeds {
     signed(writer.newest(width), writer.order()) == value.value()
   }

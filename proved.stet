@@ -108,8 +108,9 @@ pub fn code_reads_back(order: Order, before: [Call], coded: Coded, after: [Call]
 }
 
 // Once a gap has been filled or dropped, it's never open again, whatever is reserved in its place.
-pub fn closed_gap_stays_closed(order: Order, before: [Call], width: Size, after: [Call]) -> Bool {
-  claim if width > 0 { result }
+pub fn closed_gap_stays_closed(order: Order, before: [Call], width: Size, after: [Call]) -> Bool
+    fails WriteError {
+  claim if succeeds and width > 0 { result }
 
   var stream = Stream.after(order, before), was_closed = false
   gap = stream.writer.reserve(width)

@@ -1,5 +1,6 @@
-// Fields of any width that hold big numbers, such as a 128-bit id. They're laid out just as narrow
-// fields are. This is a module of its own so that other programs needn't build the package `big`.
+// Wide fields that hold big numbers, such as a 128-bit id. They're laid out just as narrow fields
+// are, and one that's written has at most 2^32 bits. This is a module of its own so that other
+// programs needn't build the package `big`.
 
 pub module
 
@@ -8,6 +9,7 @@ import big { Integer, Nat }
 import ./bitio { Bits, Gap, Order, ReadError, Reader, WriteError, Writer }
 import ./core/layout { as_signed, is_signed_of, is_unsigned_of, signed, unpacked, unsigned }
 import ./core/numbers
+import ./core/write_error { check_span }
 
 pub fn write_unsigned(edit writer: Writer, value: Nat, width: Int) fails WriteError {
   claim succeeds == (width <= 1 << 32 and is_unsigned_of(value.value(), width))
@@ -21,7 +23,7 @@ pub fn write_unsigned(edit writer: Writer, value: Nat, width: Int) fails WriteEr
     identical(writer, old writer)
   }
 
-  if width < 0 { fail :negative_width(width) }
+  check_span(width)
   bytes = field_bytes(value, width, writer.order())
   writer.write_bits(field_bits(bytes, width, writer.order()))
 }
@@ -38,7 +40,7 @@ pub fn write_signed(edit writer: Writer, value: Integer, width: Int) fails Write
     identical(writer, old writer)
   }
 
-  if width < 0 { fail :negative_width(width) }
+  check_span(width)
   write_unsigned(edit writer, from_signed(value, width), width)
 }
 

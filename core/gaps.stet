@@ -2,9 +2,12 @@
 // call takes at most logarithmic time, amortized, whatever the sequence in which the gaps are
 // filled or dropped.
 
+import ./fields { max_span }
+
 // Some bits that a writer has reserved. Use it only with that writer, since nothing else tells it
 // from another writer's gap with the same place and history.
 pub type Gap { serial: Size, era: Int, pub readonly position: Size, pub readonly width: Size }
+  where width <= max_span
 
 // Returns the position just after the gap, which is where a length that it holds usually counts
 // from.
@@ -91,7 +94,7 @@ pub fn Gaps.first(self) -> Gap? {
 // A gap of no bits overlaps no byte and has nothing to wait for, so it's never open.
 pub fn Gaps.open(edit self, position: Size, width: Size) -> Gap {
   require @slots.size == 0 or @slots[@slots.size - 1].gap.end() <= position
-  require @next_serial <= position
+  require @next_serial <= position, width <= max_span
   claim result.position == position and result.width == width
   claim not (old self).has_passed(result, position)
   claim every gap: Gap {

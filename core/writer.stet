@@ -6,12 +6,12 @@ import ./bits { Bits }
 import ./buffer { Buffer }
 import ./code_layout { can_write, is_code_for, leading, number_for, size_for, unsigned_form }
 import ./codes { NumberCode, Parts, SignedCode }
-import ./fields { Boundary, Order }
+import ./fields { Order }
 import ./gaps { Gap, Gaps }
 import ./layout { are_zero, is_signed_of, is_unsigned_of, signed, unpacked, unsigned, zeros }
 import ./prefix { PrefixTable }
 import ./words { word_bits }
-import ./write_error { WriteError }
+import ./write_error { WriteError, check_span }
 
 pub type Writer {
   buffer: Buffer,
@@ -140,27 +140,34 @@ pub fn Writer.write_bytes(edit self, bytes: [u8]) {
   @write_bits(Bits.new(bytes, @order()))
 }
 
-// Appends zeros up to the next multiple of the boundary, unless it's at one.
-pub inline fn Writer.align(edit self, boundary: Boundary = 8) {
-  spec count = fields.padding((old self).position(), boundary)
+// Appends zeros up to the next multiple of the boundary, unless it's at one. The boundary is from 1
+// to 2^32.
+pub inline fn Writer.align(edit self, boundary: Int = 8) fails WriteError {
+  claim succeeds == (1 <= boundary <= 1 << 32)
+  claim if succeeds {
+    count = fields.padding((old self).position(), boundary)
+    @has_appended(old self, count) and @newest(count) == zeros(count)
+  } else {
+    identical(self, old self)
+  }
 
-  claim @has_appended(old self, count) and @newest(count) == zeros(count)
-  claim @position() % boundary == 0
+  claim if succeeds { @position() % boundary == 0 }
 
+  if not 1 <= boundary <= fields.max_span { fail :bad_boundary(boundary) }
   @buffer.append_zeros(fields.padding(@position(), boundary))
 }
 
-// Appends a gap of any width, to be filled in later. Until then, no byte is handed over from its
-// first one on.
-pub fn Writer.reserve(edit self, width: Size) -> Gap {
-  claim result.position == (old self).position() and result.width == width
-  claim not (old self).has_passed(result) and @cut_count() == (old self).cut_count()
-  claim @position() == result.end() and @released_bytes == old @released_bytes
-  claim @held() == (old self).held() + zeros(width) and @order() == (old self).order()
-  claim every gap: Gap {
-    @is_open(gap) == ((old self).is_open(gap) or gap == result and width > 0)
+// Appends a gap of up to 2^32 bits, to be filled in later. Until then, no byte is handed over from
+// its first one on.
+pub fn Writer.reserve(edit self, width: Int) -> Gap fails WriteError {
+  claim succeeds == (0 <= width <= 1 << 32)
+  claim if succeeds {
+    result.width == width and @has_reserved(old self, result)
+  } else {
+    identical(self, old self)
   }
 
+  check_span(width)
   gap = @gaps.open(@position(), width)
   @buffer.append_zeros(width)
   gap
@@ -360,6 +367,20 @@ pub spec fn Writer.cut_count(self) -> Int { @gaps.era }
 
 // Whether it's too late for `reserve` to return this gap.
 pub spec fn Writer.has_passed(self, gap: Gap) -> Bool { @gaps.has_passed(gap, @position()) }
+
+// Whether this writer has a new gap after the earlier one's bits, and is otherwise the same.
+pub spec fn Writer.has_reserved(self, earlier: Writer, reserved: Gap) -> Bool {
+  reserved.position == earlier.position()
+    and not earlier.has_passed(reserved)
+    and @position() == reserved.end()
+    and @released_bytes == earlier.released_bytes
+    and @cut_count() == earlier.cut_count()
+    and @order() == earlier.order()
+    and @held() == earlier.held() + zeros(reserved.width)
+    and every gap: Gap {
+      @is_open(gap) == (earlier.is_open(gap) or gap == reserved and reserved.width > 0)
+    }
+}
 
 pub spec fn Writer.can_fill(self, gap: Gap) -> Bool { gap.width == 0 or @is_open(gap) }
 

@@ -10,8 +10,9 @@ import ./plain_codes { Answer }
 // These go one beyond each end of the widths that a number can have.
 type AnyWidth = Int where -1 <= it <= 65
 type Count = Int where 0 <= it <= 150
-type Boundary = Int where 1 <= it <= 40
+type AnyCount = Int where -1 <= it <= 150
 type AnyBoundary = Int where -2 <= it <= 40
+type OverLimit = Int where it > 1 << 32
 
 // A shift makes values of every size likely. A pick chooses one of the gaps so far, open or not.
 type Shift = Int where 0 <= it < 64
@@ -31,8 +32,9 @@ type WriteStep =
   | signed_code(value: Int, shift: Shift, k: AnyK, is_rice: Bool)
   | symbol(AnySymbol)
   | splice(start: Count, size: Count, order: Order)
-  | align(Boundary)
-  | reserve(Count)
+  | align(AnyBoundary)
+  | reserve(AnyCount)
+  | over_limit(OverLimit)
   | fill_unsigned(pick: u8, value: u64, shift: Shift)
   | fill_signed(pick: u8, value: Int, shift: Shift)
   | fill_bits(pick: u8, start: Count, order: Order)
@@ -189,10 +191,16 @@ fn check_writer(order: Order, steps: [WriteStep]) {
         writer.write_bits(source_bits(start, size, source_order))
         model.append(plain_source_bits(start, size, source_order))
       }
+      :over_limit(number) => {
+        expect writer.align(number) fails :bad_boundary(number)
+        expect writer.reserve(number) fails :width_over_limit(number)
+      }
+      :align(boundary) if boundary < 1 => { expect writer.align(boundary) fails :bad_boundary(_) }
       :align(boundary) => {
         writer.align(boundary)
         model.align(boundary)
       }
+      :reserve(width) if width < 0 => { expect writer.reserve(width) fails :negative_width(_) }
       :reserve(width) => {
         gap = writer.reserve(width)
         expect gap.position == model.bits.size and gap.width == width

@@ -24,7 +24,10 @@ pub type Writer {
   claim @dropped_bytes <= @released_bytes
     and 8 * @released_bytes <= 8 * @dropped_bytes + @buffer.size
   claim @gaps.are_before(8 * @dropped_bytes + @buffer.size)
+  // Filled gaps don't pile up, and bytes that were handed over are at most about half of the
+  // buffer.
   claim @gaps.is_compact()
+  claim 2 * (@released_bytes - @dropped_bytes) <= @buffer.size / 8 + 4500
   // No byte is released while it overlaps an unfilled gap.
   claim every gap: Gap {
     if @gaps.is_open(gap) { 8 * @released_bytes <= gap.position }

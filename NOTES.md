@@ -19,12 +19,12 @@
 13. A code is called damaged only if no further bits could make it a value that fits.
 14. The memory for gaps follows how many are open, in whatever sequence they're filled.
 15. No width or boundary makes a writer panic, and one that's refused changes nothing.
+16. After a cut, or after handing bytes over, a writer keeps only memory in proportion to the bits and open gaps that it still holds, plus a few MiB.
 
 ## Other rules
 - A gap of no bits is never open. It holds nothing back, needn't be filled, and accepts an empty value any number of times, from any writer, even one that didn't reserve it.
 - A writer has no identity. Two that begin alike make the same gap, and each takes the other's as its own.
 - A mark from another input is taken as a position in this one. So a parent's mark in `Reader.of_bits(parent.read_bits(n))` lands on a different bit from the one that was marked.
-- A writer keeps its largest allocation until it's dropped.
 - A subreader aligns by its parent's positions, as the writer did. For a body that was written apart and spliced in, `Reader.of_bits(reader.read_bits(n))` counts from its own start.
 - A bit string that's spliced from the other order keeps its sequence, so a number inside it reads back mirrored.
 - A writer can go on after `finish`, from the next whole byte.

@@ -9,17 +9,28 @@ import ./words { word_bits }
 // used.
 const max_spare_bytes = 4096
 
+// A list that hasn't held more bytes than this isn't shrunk, so that a steady stream keeps its
+// allocation.
+const max_idle_bytes = 2 << 20
+
 // There's always room to store one more field, and every bit after the first `size` is zero. That
 // second rule is `is_clean`, which the Writer claims. As a claim here, it would need a
 // `proved require` on `append`, which every program that imports this package would have to prove.
-pub type Buffer { bytes: List<u8>, pub readonly size: Int, pub readonly order: Order }
-  where 0 <= size and (size >> 3) + window_size <= bytes.size
+pub type Buffer {
+  bytes: List<u8>,
+  // The largest size that the list has fallen from since it was last shrunk. It still has that
+  // room.
+  most_bytes: Size,
+  pub readonly size: Int,
+  pub readonly order: Order,
+} where 0 <= size and (size >> 3) + window_size <= bytes.size
   claim @bytes.size <= @size / 8 + window_size + max_spare_bytes
+  claim @most_bytes <= 2 * @bytes.size + max_idle_bytes
 
 pub fn Buffer.new(order: Order) -> Buffer {
   claim result.is_clean()
 
-  Buffer { bytes: List.filled(2 * window_size, u8(0)), size: 0, order }
+  Buffer { bytes: List.filled(2 * window_size, u8(0)), most_bytes: 0, size: 0, order }
 }
 
 // The value has to fit the width.
@@ -79,9 +90,19 @@ pub fn Buffer.truncate(edit self, size: Int) {
   last = size >> 3
   used = (@size >> 3) + 1
   @size = size
+  @most_bytes = max(@most_bytes, @bytes.size)
   @bytes.truncate(last + window_size + max_spare_bytes)
   @bytes[last] = fields.first_bits(@bytes[last], size & 7, @order)
   @bytes[last + 1..min(used, @bytes.size)].fill(0)
+  shrink_if_sparse(edit @bytes, edit @most_bytes)
+}
+
+// Frees the spare room once under half of it is needed. The bytes that have gone since the last
+// time pay for moving the rest.
+inline fn shrink_if_sparse(edit bytes: List<u8>, edit most_bytes: Size) {
+  if most_bytes <= 2 * bytes.size + max_idle_bytes { return }
+  bytes.shrink_to_fit()
+  most_bytes = bytes.size
 }
 
 // Writes a field over bits that are still zero. The value has to fit the width.
@@ -126,7 +147,7 @@ pub fn Buffer.whole_bytes(self) -> [u8] {
 
 // Drops some bytes from the start, unless that would mean moving more than it frees. That keeps the
 // total work in proportion to what's written. Returns whether it dropped them.
-pub fn Buffer.drop_if_cheap(edit self, byte_count: Size) -> Bool {
+pub inline fn Buffer.drop_if_cheap(edit self, byte_count: Size) -> Bool {
   require 8 * byte_count <= @size
   claim @list() == (old self).list()[if result { 8 * byte_count } else { 0 }..]
   claim if (old self).is_clean() { @is_clean() }
@@ -139,7 +160,9 @@ pub fn Buffer.drop_if_cheap(edit self, byte_count: Size) -> Bool {
 
   if 2 * byte_count < @bytes.size { return false }
   @size -= 8 * byte_count
+  @most_bytes = max(@most_bytes, @bytes.size)
   @bytes.remove_range(0, byte_count)
+  shrink_if_sparse(edit @bytes, edit @most_bytes)
   proof words.unpacked_part(old @bytes, byte_count, (old @bytes).size, @order)
   true
 }

@@ -248,6 +248,7 @@ pub fn Writer.cut_to(edit self, position: Int) fails WriteError {
 
   @gaps.cut_to(position)
   @buffer.truncate(position - 8 * @dropped_bytes)
+  if @buffer.drop_if_cheap(@released_bytes - @dropped_bytes) { @dropped_bytes = @released_bytes }
 }
 
 // Hands over the bytes that have been finished since the last call, up to the first open gap.

@@ -17,6 +17,9 @@ pub fn Gap.end(self) -> Int { @position + @width }
 // allocation.
 const spare_slots = 4096
 
+// How many of the last slots are tried before a binary search.
+const recent_slots = 4
+
 type Slot { gap: Gap, is_open: Bool } where gap.width > 0
 
 fn Slot.holds_open(self, gap: Gap) -> Bool { @is_open and @gap == gap }
@@ -77,6 +80,11 @@ inline fn Gaps.find_open(self, gap: Gap) -> Int? {
 fn Gaps.count_before(self, position: Int) -> Int {
   claim 0 <= result <= @slots.size
   claim every i in 0..@slots.size { (i < result) == (@slots[i].gap.end() <= position) }
+
+  // Most cuts drop just the last record, and so needn't search all the gaps that are kept.
+  for index in reverse max(@slots.size - recent_slots, 0)..@slots.size {
+    if @slots[index].gap.end() <= position { return index + 1 }
+  }
 
   @slots.partition_point(slot => slot.gap.end() <= position)
 }

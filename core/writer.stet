@@ -237,8 +237,8 @@ pub fn Writer.cut_to(edit self, position: Int) fails WriteError {
 
   claim if fails or position == (old self).position() { identical(self, old self) }
 
-  // A refusal costs no more than a binary search, however many gaps there are.
-  claim if fails { cost.steps() <= 64 }
+  // A refusal costs little more than a binary search, however many gaps there are.
+  claim if fails { cost.steps() <= 68 }
 
   if position < 0 { fail :negative_position(position) }
   if position > @position() { fail :past_end(position, @position()) }

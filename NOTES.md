@@ -1,7 +1,7 @@
 # Notes
 
 ## Open questions
-- Should a cut to a position strictly inside an open gap be refused? It is, for now. The gap's first part would be kept with no value to fill it, so it would either block the writer for good or come out as zeros, against rule 3. A cut to either edge of an open gap is accepted, and so is one inside a gap that's been filled.
+None.
 
 ## Rules that must always hold
 1. A field reads back exactly as it was written, at any alignment and in either bit order.

@@ -33,8 +33,8 @@ With `:msb_first`, each byte is filled from its highest bit, and a field begins 
 | `write_unsigned(value, width)`, `write_signed(value, width)`, `write_bit(bit)` | Appends a field of 0 to 64 bits, and refuses a value that doesn't fit. |
 | `write_code(value, code)`, `write_signed_code(value, code)`, `write_symbol(symbol, table)` | Appends a [variable-length code](#variable-length-codes). |
 | `write_bits(bits)`, `write_bytes(bytes)` | Splices in a bit string or some bytes, at any alignment. |
-| `align(boundary = 8)` | Pads with zeros to a multiple of any boundary. |
-| `reserve(width)` | Appends a gap of any width, and returns its `Gap`. |
+| `align(boundary = 8)` | Pads with zeros to a multiple of any boundary from 1 to 2^32. Any other fails with `bad_boundary`, even if no padding is needed. |
+| `reserve(width)` | Appends a gap of 0 to 2^32 bits, and returns its `Gap`. Any other width fails with `negative_width` or `width_over_limit`. |
 | `fill_unsigned(gap, value)`, `fill_signed(gap, value)`, `fill_bits(gap, bits)` | Fills a gap, once. Gaps can be filled in any sequence. |
 | `cut_to(position)` | [Drops everything](#cutting-a-writer-back) from an earlier position on. |
 | `take_bytes()` | Hands over the newly finished bytes, up to the first open gap. |
@@ -56,7 +56,7 @@ With `:msb_first`, each byte is filled from its highest bit, and a field begins 
 
 A bit string is a `Bits`, which borrows its bytes. `Bits.new(bytes, order)` makes one, and it has `size`, `slice(start, end)` and `to_bytes()`. `Reader.of_bits(bits)` reads one, counting from its first bit.
 
-For a number of more than 64 bits, `import local/bitio/wide`. It has `write_`, `fill_` and `read_` functions for a `big.Nat` or a `big.Integer` of any width, as in `wide.read_unsigned(edit reader, 128)`.
+For a number of more than 64 bits, `import local/bitio/wide`. It has `write_`, `fill_` and `read_` functions for a `big.Nat` or a `big.Integer`, as in `wide.read_unsigned(edit reader, 128)`. A write refuses the same widths as `reserve`, whatever the value. A read, a splice and the stream's length have no such limit.
 
 Use a gap only with the writer that reserved it, and a mark only on the input that it came from. A gap doesn't know its writer, so another writer's is refused except in two cases. One that happens to match an open gap exactly fills that gap. One of no bits is accepted by any writer, and filling it changes nothing. A mark is just a position, and the reader from `Reader.of_bits` has an input of its own, so use `subreader` to share marks with a parent.
 
@@ -142,8 +142,61 @@ A read needs only the code's own bits, and one that fails leaves the reader wher
 
 | It fails with | For a number | For a symbol |
 |-|-|-|
-| `too_short` | The bits end before the code does. | The bits left hold no whole code, but some code begins with all of them. |
-| `damaged` | The code is whole, but its value doesn't fit. | They hold no whole code, and none begins with all of them. |
+| `too_short` | The bits end before the code does, and its run isn't too long. | The bits left hold no whole code, but some code begins with all of them. |
+| `damaged` | Its run is too long, even if the code is cut off. Or the code is whole, but its value doesn't fit. | They hold no whole code, and none begins with all of them. |
+
+A run is too long once no value could fit after it. That's over 64 - k zeros for Exp-Golomb, and 2^(64 - k) or more for Rice, signed or not. A read stops there, so its time doesn't depend on how much further the run goes.
+
+### Retrying in a long run
+
+Unary, and Rice with a small k, have valid runs as long as any input. Each try scans the whole run, 64 bits at a time, and one that fails remembers nothing. So retrying takes quadratic time, whether you skip a byte after each failure or wait for more input. Skipping through n bytes of zeros scans n^2 / 2 bytes, which takes about 10 s for 256 KiB, and minutes for 1 MiB.
+
+If your format has a longest code, read each one from a subreader of that many bits. A try then scans no more than those:
+
+```stet
+import local/bitio { NumberCode, Reader }
+
+const max_code_bits = 256
+
+data CodeTooLong {}
+
+fn read_limited(edit reader: Reader, code: NumberCode) -> u64 {
+  if reader.remaining() < max_code_bits { return reader.read_code(code) }
+
+  var ahead = copy reader
+  var window = ahead.subreader(max_code_bits)
+  value = window.read_code(code) catch :too_short(_, _) { fail CodeTooLong {} }
+  reader.rewind(window.mark())  // This moves past just the code.
+  value
+}
+
+fn main() {
+  bytes = List.filled(1 << 20, u8(0))
+  var reader = Reader.new(bytes, :msb_first), skipped = 0
+  while reader.remaining() > 0 {
+    _ = read_limited(edit reader, :rice(4)) catch _ {
+      reader.skip(8)
+      skipped += 1
+    }
+  }
+
+  Console.print("{skipped}")  // 1048576, in well under a second
+}
+```
+
+## A writer's memory
+
+A writer holds the bits that it hasn't handed over or dropped, and its open gaps. An open gap holds back every byte after it, and its own bits take room from when it's reserved. Between calls, a writer keeps at most:
+
+| For | Bytes |
+|-|-|
+| Each byte that it holds | 8, or 2 if it has only ever grown |
+| Each open gap | 320, or 80 if none has been filled or dropped |
+| Spare room, so that a steady stream needn't allocate it again | Under 4.5 MiB |
+
+So a filled gap takes just its bits, in whatever sequence the gaps are filled, and a cut, `take_bytes` or `finish` gives memory back. A call can need more while it runs. A list that grows or shrinks briefly holds both allocations, the bytes that are handed over are a copy, and a big number is laid out apart first. Writing -1 in 2^32 bits peaks at 1.5 GiB.
+
+A width, a boundary or a run that's accepted can still take 512 MiB, and nothing limits their total. If that's too much, check the numbers that come from your input.
 
 ## What's proved
 
@@ -154,16 +207,18 @@ These hold for every width and alignment, in both orders. The claims are written
 - A number code or a symbol reads back too, by a peek or a read. The write and the read each move by just the bits that `size_of` predicts.
 
 **Writing**
-- A number is accepted exactly when it fits its field or its gap. A gap also has to be open, unless it has no bits. Only the calls in `wide` take a width of over 64. A call that's refused changes nothing.
+- A number is accepted exactly when it fits its field or its gap. A gap also has to be open, unless it has no bits. Only the calls in `wide` take a width of over 64, and none takes one of over 2^32. A call that's refused changes nothing.
+- `reserve` is accepted exactly when its width is from 0 to 2^32, and `align` exactly when its boundary is from 1 to 2^32.
 - A write appends just its own bits, and leaves the earlier ones alone. Padding is zeros.
 - A fill changes no bit outside its gap. Filling a gap of no bits changes nothing at all.
 - A gap of one bit or more stays open until it's filled or dropped. After that it's never open again and can't be filled, whatever calls follow. `finish` and `pending_bits` fail exactly when a gap is open.
 - No byte is handed over while it overlaps an unfilled gap, and `take_bytes` stops only at an open gap or an incomplete byte.
 - `take_bytes` and `finish` hand over the bits that were written and not dropped, each once and in order. `pending_bits` shows just the rest.
-- After `take_bytes`, the writer's buffer has at most 9 KB more than twice the bytes that are still held back. That isn't a bound on the writer's memory. Its allocation stays at the largest size that it has reached, and it also keeps a record of every gap from the first open one on, even those that are filled.
+- After any call, the bytes in the writer's buffer that were already handed over are at most 4,500 more than those that it still holds. It keeps a record of at most four gaps for each one that's open, plus 4,096. That the room for the rest is freed is only tested.
 
 **Cutting**
 - A cut is refused exactly when its position is negative, past the end, within the bytes handed over, or strictly inside an open gap. A refused cut changes nothing, and nor does a cut to where the writer stands.
+- A refused cut's work has a fixed limit, however many gaps there are.
 - After a cut, the writer stands at that position. It keeps the earlier bits and open gaps as they were, and has no others. So no dropped bit comes out, and no dropped gap holds a byte back.
 
 **Reading**
@@ -175,26 +230,29 @@ These hold for every width and alignment, in both orders. The claims are written
 - A number is accepted exactly when its k is valid and its run is at most 2^32 bits, and a symbol exactly when the table has a code for it. `size_of` is refused just where the write is. A write appends just its own code, and one that's refused changes nothing.
 - A table is accepted exactly when it breaks none of the [rules for tables](#variable-length-codes). Just the symbols with a length above 0 then have codes, and those are the canonical ones.
 - A read or a peek succeeds exactly when the bits left begin with a whole code whose value fits, and returns that value. A read that fails leaves the reader as it was, and is `too_short` or `damaged` just as the table above says, unless its k is bad. That a peek fails with the same error is only tested.
+- A number is never called damaged if further bits could make it a value that fits.
+- The work of reading a number is limited by the longest run that its code allows, whatever the input. That's no useful limit for unary, or for Rice with a small k.
 
 **Panics**
 - No input, width, count, boundary, k or table makes a `Reader`'s method, a read in `wide`, `Bits.slice` or `Bits.to_bytes` panic. Nor does building a table, or `size_of`.
-- Nor does a `Writer` panic when it writes a field or a code, aligns, reserves, fills or hands over bytes, by its own methods or through `wide`, so long as the stream, and any width, boundary or bit string that it's given, is at most 2^48 bits (32 TiB). It does panic on a negative width for `reserve`, or a boundary below 1 for `Writer.align`.
+- Nor does a `Writer` panic when it writes a field or a code, aligns, reserves, fills or hands over bytes, by its own methods or through `wide`, whatever the width or the boundary, so long as the stream, and any bit string that it's given, is at most 2^48 bits (32 TiB).
 - No position makes `cut_to` panic, on a stream of up to 32 TiB that has been cut fewer than 2^63 - 1 times.
 
-The proofs assume the claims of Stet's standard library and of its package `big`, and say nothing about running out of memory. A width or a boundary far below 32 TiB can use it all up and stop the program, so check one that comes from your input before you give it to a writer.
+The proofs assume the claims of Stet's standard library and of its package `big`, and those about work assume Stet's model of steps. They say nothing about running out of memory.
 
 ## What's only tested
 
 - That core/layout.stet, core/code_layout.stet and the spec functions in core/prefix.stet describe the intended format. The tests compare the package with examples that were worked by hand, and with a separate plain version, for every width up to 64 at every alignment for every k and code length, and on generated tables and lists of calls. test/longest_runs.stet tries runs of 2^32 bits and more.
 - Which error a refused call fails with, apart from a read of a code. Also the numbers in any error and its message, and how a `Bits` is printed.
 - That another writer's gap is told apart from an open one by its place, its width and its history.
-- That an accepted cut's cost doesn't grow with what's kept. test/large_cuts.stet cuts after each of two million records.
+- What a fill or an accepted cut costs. test/large_cuts.stet cuts after each of two million records, and test/filled_gaps.stet fills ten million gaps.
+- A writer's memory in bytes. tests/memory.tests measures it after each of a generated list of steps, and two scripts check a built program's peak.
 
 ## Speed
 
-Build bench/main.stet with `stet build bench/main.stet -o tmp/bench`, and run that. On one x86-64 core, with 50 million fields of random widths, a write or a read takes 2 to 5 ns. Reserving a gap, filling it and taking its bytes takes 40 to 70 ns, with five million open at once. Splicing runs at over 1 GB a second, or about twice that between whole bytes.
+Build bench/main.stet with `stet build bench/main.stet -o tmp/bench`, and run that. On one x86-64 core, with 50 million fields of random widths, a write or a read takes 2 to 5 ns. Reserving a gap, filling it and taking its bytes takes 50 to 80 ns, with five million open at once. A steady stream of records, each with a gap and a field, takes about 20 ns a record, or 35 if each is taken by itself. Splicing runs at over 1 GB a second, or about twice that between whole bytes.
 
-Writing two fields and a gap and then cutting them off takes 20 to 40 ns, behind no open gaps or five million. A cut's time depends on what lies after its position, even if it's then refused for splitting an open gap.
+Writing two fields and a gap and then cutting them off takes 20 to 40 ns, behind no open gaps or five million. Beyond the bits and gaps that it fills or drops, a fill or a cut costs at most the logarithm of the number of gaps. That's averaged over many calls, since now and then one moves what's kept to a smaller allocation.
 
 bench/codes.stet times the codes in the same way, with 10 million random values of each kind. It compares each read with a loop of `read_bit`, which for Rice and Exp-Golomb still reads the field in one call. The times are in ns a code, and the ranges cover both orders.
 

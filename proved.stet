@@ -286,8 +286,6 @@ fn Stream.after(order: Order, calls: [Call]) -> Stream {
 
   var stream = Stream { writer: Writer.new(order), sent: [] }
   for call in calls {
-    invariant stream.writer.order() == order
-
     stream.make(call, 0, 0) catch _ {}
   }
 

@@ -107,6 +107,8 @@ fn field_bytes(value: Nat, width: Size, order: Order) -> List<u8> fails WriteErr
 
   proof numbers.bit_size_fits(value.value(), width)
   if value.bit_length() > width { fail :too_wide(value.bit_length(), width) }
+
+  // This is why the panic can't happen.
   proof numbers.fits_bytes(value.value(), width, width.ceil_div(8))
   bytes = value.padded_bytes(width.ceil_div(8)) else panic("the value fits its width")
   if order == :msb_first { bytes } else { bytes.reversed() }

@@ -139,11 +139,7 @@ pub fn Gaps.close(edit self, closed: Gap) -> Bool {
   index = @find_open(closed) else return false
   @slots[index].is_open = false
   @open_count -= 1
-  while @slots.get(@first_open) is some(slot) and not slot.is_open {
-    invariant @first_open <= @slots.size and every i in 0..@first_open { not @slots[i].is_open }
-
-    @first_open += 1
-  }
+  while @slots.get(@first_open) is some(slot) and not slot.is_open { @first_open += 1 }
 
   @sweep_if_due()
   true

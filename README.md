@@ -218,7 +218,6 @@ These hold for every width and alignment, in both orders. The claims are written
 
 **Cutting**
 - A cut is refused exactly when its position is negative, past the end, within the bytes handed over, or strictly inside an open gap. A refused cut changes nothing, and nor does a cut to where the writer stands.
-- A refused cut's work has a fixed limit, however many gaps there are.
 - After a cut, the writer stands at that position. It keeps the earlier bits and open gaps as they were, and has no others. So no dropped bit comes out, and no dropped gap holds a byte back.
 
 **Reading**
@@ -231,21 +230,21 @@ These hold for every width and alignment, in both orders. The claims are written
 - A table is accepted exactly when it breaks none of the [rules for tables](#variable-length-codes). Just the symbols with a length above 0 then have codes, and those are the canonical ones.
 - A read or a peek succeeds exactly when the bits left begin with a whole code whose value fits, and returns that value. A read that fails leaves the reader as it was, and is `too_short` or `damaged` just as the table above says, unless its k is bad. That a peek fails with the same error is only tested.
 - A number is never called damaged if further bits could make it a value that fits.
-- The work of reading a number is limited by the longest run that its code allows, whatever the input. That's no useful limit for unary, or for Rice with a small k.
 
 **Panics**
 - No input, width, count, boundary, k or table makes a `Reader`'s method, a read in `wide`, `Bits.slice` or `Bits.to_bytes` panic. Nor does building a table, or `size_of`.
 - Nor does a `Writer` panic when it writes a field or a code, aligns, reserves, fills or hands over bytes, by its own methods or through `wide`, whatever the width or the boundary, so long as the stream, and any bit string that it's given, is at most 2^48 bits (32 TiB).
 - No position makes `cut_to` panic, on a stream of up to 32 TiB that has been cut fewer than 2^63 - 1 times.
 
-The proofs assume the claims of Stet's standard library and of its package `big`, and those about work assume Stet's model of steps. They say nothing about running out of memory.
+The proofs assume the claims of Stet's standard library and of its package `big`, and say nothing about running out of memory.
 
 ## What's only tested
 
 - That core/layout.stet, core/code_layout.stet and the spec functions in core/prefix.stet describe the intended format. The tests compare the package with examples that were worked by hand, and with a separate plain version, for every width up to 64 at every alignment for every k and code length, and on generated tables and lists of calls. test/longest_runs.stet tries runs of 2^32 bits and more.
 - Which error a refused call fails with, apart from a read of a code. Also the numbers in any error and its message, and how a `Bits` is printed.
 - That another writer's gap is told apart from an open one by its place, its width and its history.
-- What a fill or an accepted cut costs. test/large_cuts.stet cuts after each of two million records, and test/filled_gaps.stet fills ten million gaps.
+- That a read stops early in a run that's too long, which test/zeroed_input.stet times.
+- What a fill or a cut costs. test/large_cuts.stet cuts after each of two million records, test/refused_cuts.stet tries cuts ahead of four million gaps, and test/filled_gaps.stet fills ten million gaps.
 - A writer's memory in bytes. tests/memory.tests measures it after each of a generated list of steps, and two scripts check a built program's peak.
 
 ## Speed

@@ -1,7 +1,5 @@
 // A string of bits that can begin and end anywhere in some bytes.
 
-import cost
-
 import ./code_layout
 import ./fields { Order, Width, window_size }
 import ./layout { are_zero, is_unsigned_of, replaced, unpacked, zeros, unsigned }
@@ -67,7 +65,6 @@ internal inline fn Bits.field(self, position: Int, width: Width) -> u64 {
 
   claim word_bits(result, width, @order) == field
   claim result == unsigned(field, @order)
-  claim cost.steps() <= 0
 
   fields.load(@bytes, @offset + position, width, @order)
 }
@@ -98,7 +95,6 @@ internal inline fn Bits.run_length(self, start: Int, end: Int, bit: Bool, limit:
 
   claim 0 <= result <= end - start
   claim result == run or limit < result <= run
-  claim cost.steps() <= limit / 64 + 2
 
   // Whole words come first, since a fixed width makes them cheaper to load.
   var position = start

@@ -4,8 +4,6 @@
 // here, and none can cause a panic.
 must not panic
 
-import cost
-
 import ./bits { Bits }
 import ./code_layout {
   has_valid_k, is_too_short, is_whole, longest_run, number_at, run_at, size_at, unsigned_form,
@@ -153,7 +151,6 @@ pub inline fn Reader.read_code(edit self, code: NumberCode) -> u64 fails ReadErr
   claim (fails :bad_k(_)) == not has_valid_k(code)
   claim (fails :too_short(_, _)) == is_too_short(bits, code)
   claim if fails and has_valid_k(code) and not is_too_short(bits, code) { fails :damaged(_) }
-  claim cost.steps() <= max_steps(code)
 
   (number, size) = @next_number(code)
   value = u64.of(number) else fail :damaged(@position)
@@ -172,7 +169,6 @@ pub inline fn Reader.read_signed_code(edit self, code: SignedCode) -> Int fails 
   claim (fails :bad_k(_)) == not has_valid_k(form)
   claim (fails :too_short(_, _)) == is_too_short(bits, form)
   claim if fails and has_valid_k(form) and not is_too_short(bits, form) { fails :damaged(_) }
-  claim cost.steps() <= max_steps(form)
 
   (number, size) = @next_number(code.unsigned())
   value = code.value(number) else fail :damaged(@position)
@@ -194,8 +190,6 @@ inline fn Reader.next_number(self, code: NumberCode) -> (i128, Int) fails ReadEr
   claim if fails and is_whole(@unread(), code) {
     fails :damaged(_) and @number(code) >= (1 << 64) + Int(code is :exp_golomb(_))
   }
-
-  claim cost.steps() <= max_steps(code)
 
   if not code.is_valid() { fail :bad_k(code.k()) }
   limit = code.run_limit()
@@ -314,11 +308,6 @@ pub inline fn Reader.subreader(edit self, count: Int) -> Reader fails ReadError 
 inline fn Reader.check_available(self, count: Int) fails ReadError {
   if count < 0 { fail :negative_count(count) }
   if count > @remaining() { fail :too_short(count, @remaining()) }
-}
-
-// Returns the most work that reading a number takes, which doesn't depend on the input.
-spec fn max_steps(code: NumberCode) -> Int {
-  if has_valid_k(code) { longest_run(code) / 64 + 2 } else { 0 }
 }
 
 // Returns the bits that are left. Every value that's read is claimed to depend on just these, so a

@@ -1,7 +1,5 @@
 // Writes fields, and hands over the bytes that are finished. A call that fails changes nothing.
 
-import cost
-
 import ./bits { Bits }
 import ./buffer { Buffer }
 import ./code_layout { can_write, is_code_for, leading, number_for, size_for, unsigned_form }
@@ -236,9 +234,6 @@ pub fn Writer.cut_to(edit self, position: Int) fails WriteError {
   }
 
   claim if fails or position == (old self).position() { identical(self, old self) }
-
-  // A refusal costs little more than a binary search, however many gaps there are.
-  claim if fails { cost.steps() <= 68 }
 
   if position < 0 { fail :negative_position(position) }
   if position > @position() { fail :past_end(position, @position()) }

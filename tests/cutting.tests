@@ -1,4 +1,5 @@
 import bitio { Order, Writer }
+import codec
 import ./plain
 
 test "a cut drops a field, and writing goes on from there" {
@@ -139,6 +140,77 @@ test "a dropped gap can't fill a new one that has its place and its width" {
   writer.fill_unsigned(fresh, 2)
   if not is_first_filled { writer.fill_unsigned(first, 1) }
   expect writer.finish() == [1, 2]
+}
+
+test "a stale gap fills a new one after going back to a copy, but not after a cut" {
+  var writer = Writer.new(each(Order.all))
+  writer.write_unsigned(171, 8)
+  var saved = copy writer
+  stale = writer.reserve(8)
+
+  twin = saved.reserve(8)
+  saved.fill_unsigned(stale, 1)
+  expect not saved.is_open(twin) and saved.finish() == [0xab, 0x01]
+
+  writer.cut_to(8)
+  fresh = writer.reserve(8)
+  expect writer.fill_unsigned(stale, 1) fails :gap_not_open(8)
+  writer.fill_unsigned(fresh, 2)
+  expect writer.finish() == [0xab, 0x02]
+}
+
+test "a cut doesn't correct a filled length, so a record is trimmed first" {
+  (order, wrong, right) =
+    each((Order.msb_first, "010ff0", "008ff0"), (:lsb_first, "00f10f", "80f00f"))
+  var writer = Writer.new(order)
+  writer.write_unsigned(0, 4)
+  length = writer.reserve(8)
+  writer.write_unsigned(65_535, 16)
+  var trimmed_first = copy writer
+
+  writer.fill_unsigned(length, 16)
+  writer.cut_to(20)
+  expect writer.fill_unsigned(length, 8) fails :gap_not_open(4)
+  expect codec.hex(writer.finish()) == wrong
+
+  trimmed_first.cut_to(20)
+  trimmed_first.fill_unsigned(length, 8)
+  expect codec.hex(trimmed_first.finish()) == right
+}
+
+test "a cut finds the open gaps among thousands that were filled" {
+  var writer = Writer.new(each(Order.all))
+  gaps = List.filled_by(10_000, _ => writer.reserve(8))
+  for number, gap in gaps {
+    if number != 0 and number != 5000 { writer.fill_unsigned(gap, u64(number % 256)) }
+  }
+
+  expect writer.cut_to(40_004) fails :inside_open_gap(40_004, 40_000)
+  writer.cut_to(40_000)
+  fresh = writer.reserve(8)
+  expect writer.fill_unsigned(gaps[5000], 0) fails :gap_not_open(40_000)
+  writer.fill_unsigned(fresh, 205)
+  writer.fill_unsigned(gaps[0], 171)
+
+  bytes = writer.finish()
+  expect bytes.size == 5001
+  expect bytes[..3] == [0xab, 0x01, 0x02] and bytes[4998..] == [0x86, 0x87, 0xcd]
+}
+
+// The bytes that were taken stay in the writer's buffer until the cut makes them cheap to free.
+test "a gap keeps its place when a cut frees the bytes before it" {
+  (order, second) = each((Order.msb_first, u8(0xf0)), (:lsb_first, 0x0f))
+  var writer = Writer.new(order)
+  writer.write_bytes(List.filled(10_000, u8(0xff)))
+  gap = writer.reserve(8)
+  writer.write_bytes(List.filled(20_000, u8(0xff)))
+  expect writer.take_bytes().size == 10_000
+
+  writer.cut_to(80_012)
+  writer.fill_unsigned(gap, 171)
+  writer.align(32)
+  expect writer.position() == 80_032
+  expect writer.finish() == [0xab, second, 0, 0] and writer.released_bytes == 10_004
 }
 
 test "a gap of no bits doesn't stop a cut, and still takes an empty value after it" {

@@ -69,6 +69,26 @@ test "a gap can't be filled twice, even after a later gap has taken its slot" {
   expect writer.finish() == [1, 2, 3]
 }
 
+test "a fill checks its value before it asks whether the gap is open" {
+  order = each(Order.all)
+  var writer = Writer.new(order)
+  gap = writer.reserve(8)
+  _ = writer.reserve(65)
+  writer.fill_unsigned(gap, 1)
+  expect writer.fill_unsigned(gap, 256) fails :too_wide(9, 8)
+  expect writer.fill_bits(gap, Bits.new([0, 0], order)) fails :wrong_size(16, 8)
+}
+
+test "a gap of over 64 bits refuses a small number, and stays open" {
+  var writer = Writer.new(each(Order.all))
+  first = writer.reserve(8)
+  gap = writer.reserve(65)
+  writer.fill_unsigned(first, 1)
+  expect writer.fill_unsigned(gap, 0) fails :bad_width(65)
+  expect writer.fill_signed(gap, 0) fails :bad_width(65)
+  expect writer.is_open(gap)
+}
+
 test "another writer's gap can't overwrite a field" {
   var writer = Writer.new(:msb_first), other = Writer.new(:msb_first)
   writer.write_unsigned(0, 8)

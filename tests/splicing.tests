@@ -1,4 +1,5 @@
 import bitio { Bits, Order, Reader, Writer }
+import codec
 import ./plain
 
 // These end within the first byte, and on each side of one and two whole words.
@@ -73,6 +74,32 @@ test "a reader of a bit string aligns from that string's start" {
   inner.skip(1)
   inner.align()
   expect inner.read_unsigned(8) == 0x45 and outer.read_unsigned(4) == 6
+}
+
+test "a body that aligns itself needs a reader of its own, if it's spliced in unaligned" {
+  (order, expected, misread) =
+    each((Order.msb_first, "101560", u64(21)), (:lsb_first, "085805", 88))
+  var body = Writer.new(order), writer = Writer.new(order)
+  body.write_bit(true)
+  body.align(8)
+  body.write_unsigned(171, 8)
+  writer.write_unsigned(0, 3)
+  writer.write_bits(body.pending_bits())
+  bytes = writer.finish()
+  expect codec.hex(bytes) == expected
+
+  var reader = Reader.new(bytes, order)
+  reader.skip(3)
+  start = reader.mark()
+  expect read_aligned_byte(Reader.of_bits(reader.read_bits(16))) == 171
+  reader.rewind(start)
+  expect read_aligned_byte(reader.subreader(16)) == misread
+}
+
+fn read_aligned_byte(take body: Reader) -> u64 {
+  body.skip(1)
+  body.align(8)
+  body.read_unsigned(8)
 }
 
 test "a gap takes only a bit string of its own size, and only once" {

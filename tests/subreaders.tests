@@ -1,4 +1,4 @@
-import bitio { Order, Reader }
+import bitio { Order, PrefixTable, Reader }
 import ./plain
 
 test "rewinding to a mark reads the same bits again" {
@@ -59,6 +59,19 @@ test "a subreader aligns from the start of the whole input" {
   var child = parent.subreader(13)
   child.align()
   expect child.read_unsigned(8) == 0xab
+}
+
+test "a damaged code's position counts from the start of the whole input" {
+  bytes = [u8(0xff)] + List.filled(9, u8(0))
+  var parent = Reader.new(bytes, each(Order.all))
+  parent.skip(3)
+  expect parent.read_symbol(PrefixTable.of_lengths([1])) fails :damaged(3)
+  expect parent.position == 3
+
+  parent.skip(5)
+  var child = parent.subreader(72)
+  expect child.read_code(:exp_golomb(0)) fails :damaged(8)
+  expect child.position == 8
 }
 
 test "the bits around a subreader don't leak into it" {

@@ -1,4 +1,6 @@
-// A string of bits that grows and shrinks at its end, and can drop whole bytes from its start.
+// Holds the newest part of a stream of bits. It grows and is truncated at its end, and can free
+// whole bytes at its start. A position always counts from the start of the stream, and an index
+// from the start of the buffer.
 
 import ./bits { Bits }
 import ./fields { Order, Width, window_size }
@@ -21,6 +23,8 @@ pub type Buffer {
   // The largest size that the list has fallen from since it was last shrunk. It still has that
   // room.
   most_bytes: Size,
+  // How many bytes of the stream come before the buffer's first.
+  pub readonly freed_bytes: Size,
   pub readonly size: Int,
   pub readonly order: Order,
 } where 0 <= size and (size >> 3) + window_size <= bytes.size
@@ -30,7 +34,22 @@ pub type Buffer {
 pub fn Buffer.new(order: Order) -> Buffer {
   claim result.is_clean()
 
-  Buffer { bytes: List.filled(2 * window_size, u8(0)), most_bytes: 0, size: 0, order }
+  Buffer {
+    bytes: List.filled(2 * window_size, u8(0)),
+    most_bytes: 0,
+    freed_bytes: 0,
+    size: 0,
+    order,
+  }
+}
+
+// Returns the position just after the last bit.
+pub fn Buffer.end(self) -> Int { 8 * @freed_bytes + @size }
+
+pub inline fn Buffer.index_of(self, position: Int) -> Int {
+  require 0 <= position
+
+  position - 8 * @freed_bytes
 }
 
 // The value has to fit the width.
@@ -80,13 +99,14 @@ fn grow(edit bytes: List<u8>, needed: Int) {
   bytes.grow_to(needed + min(needed, max_spare_bytes), 0)
 }
 
-// Keeps just the first bits. It zeroes only the bytes that held the others, and no more of those
-// than stay as spare bytes.
-pub fn Buffer.truncate(edit self, size: Int) {
-  require 0 <= size <= @size
-  claim @size == size and @list() == (old self).list()[..size]
+// Keeps just the bits before this position. It zeroes only the bytes that held the others, and no
+// more of those than stay as spare bytes.
+pub fn Buffer.truncate(edit self, position: Int) {
+  require 8 * @freed_bytes <= position <= @end()
+  claim @end() == position and @list() == (old self).list()[..@size]
   claim if (old self).is_clean() { @is_clean() }
 
+  size = @index_of(position)
   last = size >> 3
   used = (@size >> 3) + 1
   @size = size
@@ -107,64 +127,69 @@ inline fn shrink_if_sparse(edit bytes: List<u8>, edit most_bytes: Size) {
 
 // Writes a field over bits that are still zero. The value has to fit the width.
 pub fn Buffer.fill(edit self, position: Int, value: u64, width: Width) {
-  require 0 <= position, position + width <= @size
+  require 8 * @freed_bytes <= position, position + width <= @end()
   spec before = (old self).list()
+  spec index = (old self).index_of(position)
 
   claim if (old self).is_clean()
       and is_unsigned_of(value, width)
-      and are_zero(before, position, position + width) {
-    @is_clean() and @list() == replaced(before, position, word_bits(value, width, @order))
+      and are_zero(before, index, index + width) {
+    @is_clean() and @list() == replaced(before, index, word_bits(value, width, @order))
   }
 
-  fields.store(edit @bytes, position, value, width, @order)
+  fields.store(edit @bytes, @index_of(position), value, width, @order)
 }
 
 // Writes a bit string over bits that are still zero.
 pub fn Buffer.fill_bits(edit self, position: Int, bits: Bits) {
-  require 0 <= position, position + bits.size <= @size
+  require 8 * @freed_bytes <= position, position + bits.size <= @end()
   spec before = (old self).list()
+  spec index = (old self).index_of(position)
 
-  claim if (old self).is_clean() and are_zero(before, position, position + bits.size) {
-    @is_clean() and @list() == replaced(before, position, bits.list())
+  claim if (old self).is_clean() and are_zero(before, index, index + bits.size) {
+    @is_clean() and @list() == replaced(before, index, bits.list())
   }
 
-  bits.copy_to(edit @bytes, position, @order)
+  bits.copy_to(edit @bytes, @index_of(position), @order)
 }
 
 pub fn Buffer.bits_from(self, position: Int) -> Bits {
-  require 0 <= position <= @size
-  claim result.list() == @list()[position..] and result.order == @order
+  require 8 * @freed_bytes <= position <= @end()
+  claim result.list() == @list()[@index_of(position)..] and result.order == @order
 
-  Bits.new(@bytes, @order).part(position, @size - position)
+  Bits.new(@bytes, @order).part(@index_of(position), @end() - position)
 }
 
-// Returns the bytes that all eight bits have been written to.
-pub fn Buffer.whole_bytes(self) -> [u8] {
-  claim unpacked(result, @order) == @list()[..8 * (@size / 8)]
+// Returns a range of the stream's bytes, each of which has all eight of its bits.
+pub inline fn Buffer.whole_bytes(self, first: Int, end: Int) -> [u8] {
+  require @freed_bytes <= first <= end, 8 * end <= @end()
+  claim unpacked(result, @order) == @list()[@index_of(8 * first)..@index_of(8 * end)]
 
-  @bytes[..@size >> 3]
+  @bytes[first - @freed_bytes..end - @freed_bytes]
 }
 
-// Drops some bytes from the start, unless that would mean moving more than it frees. That keeps the
-// total work in proportion to what's written. Returns whether it dropped them.
-pub inline fn Buffer.drop_if_cheap(edit self, byte_count: Size) -> Bool {
-  require 8 * byte_count <= @size
-  claim @list() == (old self).list()[if result { 8 * byte_count } else { 0 }..]
+// Frees the stream's bytes before this one, unless that would mean moving more than it frees. That
+// keeps the total work in proportion to what's written.
+pub inline fn Buffer.free_if_cheap(edit self, first_kept: Size) {
+  require @freed_bytes <= first_kept, 8 * first_kept <= @end()
+  claim @freed_bytes == old @freed_bytes or @freed_bytes == first_kept
+  claim @list() == (old self).list()[8 * (@freed_bytes - old @freed_bytes)..]
   claim if (old self).is_clean() { @is_clean() }
 
   // The bytes that are left are the ones that were moved.
-  claim if result { @bytes.size <= byte_count }
+  claim @freed_bytes == old @freed_bytes or @bytes.size <= first_kept - old @freed_bytes
 
   // Either way, the unwanted bytes are then less than half of the buffer.
-  claim result or 2 * byte_count < @bytes.size
+  claim 2 * (first_kept - @freed_bytes) < @bytes.size
 
-  if 2 * byte_count < @bytes.size { return false }
-  @size -= 8 * byte_count
+  count = first_kept - @freed_bytes
+  if 2 * count < @bytes.size { return }
+  @freed_bytes = first_kept
+  @size -= 8 * count
   @most_bytes = max(@most_bytes, @bytes.size)
-  @bytes.remove_range(0, byte_count)
+  @bytes.remove_range(0, count)
   shrink_if_sparse(edit @bytes, edit @most_bytes)
-  proof words.unpacked_part(old @bytes, byte_count, (old @bytes).size, @order)
-  true
+  proof words.unpacked_part(old @bytes, count, (old @bytes).size, @order)
 }
 
 // Returns the buffer's bits in the sequence that they were written.

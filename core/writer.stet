@@ -1,4 +1,7 @@
 // Writes fields, and hands over the bytes that are finished. A call that fails changes nothing.
+//
+// A byte is *released* when it's handed over, and *freed* when it later leaves the buffer. Only a
+// cut *drops* anything.
 
 import ./bits { Bits }
 import ./buffer { Buffer }
@@ -16,16 +19,13 @@ pub type Writer {
   gaps: Gaps,
   // How many bytes have been handed over.
   pub readonly released_bytes: Size,
-  // How many of those have left the buffer too.
-  dropped_bytes: Size,
 }
-  claim @dropped_bytes <= @released_bytes
-    and 8 * @released_bytes <= 8 * @dropped_bytes + @buffer.size
-  claim @gaps.are_before(8 * @dropped_bytes + @buffer.size)
+  claim @buffer.freed_bytes <= @released_bytes and 8 * @released_bytes <= @buffer.end()
+  claim @gaps.are_before(@buffer.end())
   // Filled gaps don't pile up, and bytes that were handed over are at most about half of the
   // buffer.
   claim @gaps.is_compact()
-  claim 2 * (@released_bytes - @dropped_bytes) <= @buffer.size / 8 + 4500
+  claim 2 * (@released_bytes - @buffer.freed_bytes) <= @buffer.size / 8 + 4500
   // No byte is released while it overlaps an unfilled gap.
   claim every gap: Gap {
     if @gaps.is_open(gap) { 8 * @released_bytes <= gap.position }
@@ -34,7 +34,7 @@ pub type Writer {
   claim @buffer.is_clean()
   claim every gap: Gap {
     if @gaps.is_open(gap) {
-      are_zero(@buffer.list(), gap.position - 8 * @dropped_bytes, gap.end() - 8 * @dropped_bytes)
+      are_zero(@buffer.list(), @buffer.index_of(gap.position), @buffer.index_of(gap.end()))
     }
   }
 
@@ -42,13 +42,13 @@ pub fn Writer.new(order: Order) -> Writer {
   claim result.position() == 0 and result.released_bytes == 0 and result.order() == order
   claim every gap: Gap { not result.is_open(gap) }
 
-  Writer { buffer: Buffer.new(order), gaps: Gaps.new(), released_bytes: 0, dropped_bytes: 0 }
+  Writer { buffer: Buffer.new(order), gaps: Gaps.new(), released_bytes: 0 }
 }
 
 pub fn Writer.order(self) -> Order { @buffer.order }
 
 // Returns how many bits have been written, including those that have been handed over.
-pub fn Writer.position(self) -> Int { 8 * @dropped_bytes + @buffer.size }
+pub fn Writer.position(self) -> Int { @buffer.end() }
 
 // Appends a field of up to 64 bits.
 pub inline fn Writer.write_unsigned(edit self, value: u64, width: Int) fails WriteError {
@@ -128,7 +128,7 @@ pub inline fn Writer.write_symbol(edit self, symbol: Int, table: PrefixTable) fa
 pub fn Writer.write_bits(edit self, bits: Bits) {
   claim @has_appended(old self, bits.size) and @newest(bits.size) == bits.list()
 
-  start = @buffer.size
+  start = @position()
   @buffer.append_zeros(bits.size)
   @buffer.fill_bits(start, bits)
 }
@@ -206,7 +206,7 @@ pub fn Writer.fill_bits(edit self, gap: Gap, bits: Bits) fails WriteError {
   if bits.size != gap.width { fail :wrong_size(bits.size, gap.width) }
   if gap.width == 0 { return }
   @close(gap)
-  @buffer.fill_bits(gap.position - 8 * @dropped_bytes, bits)
+  @buffer.fill_bits(gap.position, bits)
 }
 
 fn Writer.fill_field(edit self, gap: Gap, field: u64) fails WriteError {
@@ -217,7 +217,7 @@ fn Writer.fill_field(edit self, gap: Gap, field: u64) fails WriteError {
 
   if gap.width == 0 { return }
   @close(gap)
-  @buffer.fill(gap.position - 8 * @dropped_bytes, field, gap.width)
+  @buffer.fill(gap.position, field, gap.width)
 }
 
 fn Writer.close(edit self, gap: Gap) fails WriteError {
@@ -242,8 +242,8 @@ pub fn Writer.cut_to(edit self, position: Int) fails WriteError {
   if @gaps.open_across(position) is some(gap) { fail :inside_open_gap(position, gap.position) }
 
   @gaps.cut_to(position)
-  @buffer.truncate(position - 8 * @dropped_bytes)
-  if @buffer.drop_if_cheap(@released_bytes - @dropped_bytes) { @dropped_bytes = @released_bytes }
+  @buffer.truncate(position)
+  @buffer.free_if_cheap(@released_bytes)
 }
 
 // Hands over the bytes that have been finished since the last call, up to the first open gap.
@@ -263,9 +263,9 @@ pub fn Writer.take_bytes(edit self) -> List<u8> {
   claim @buffer.kept_bytes() <= 2 * (@held().size / 8) + 9000
 
   end = (@gaps.first()?.position else @position()) / 8
-  finished = copy @buffer.whole_bytes()[@released_bytes - @dropped_bytes..end - @dropped_bytes]
+  finished = copy @buffer.whole_bytes(@released_bytes, end)
   @released_bytes = end
-  if @buffer.drop_if_cheap(end - @dropped_bytes) { @dropped_bytes = end }
+  @buffer.free_if_cheap(@released_bytes)
   finished
 }
 
@@ -300,7 +300,7 @@ pub fn Writer.pending_bits(self) -> Bits fails WriteError {
   claim if succeeds { result.list() == @held() and result.order == @order() }
 
   @check_all_filled()
-  @buffer.bits_from(8 * (@released_bytes - @dropped_bytes))
+  @buffer.bits_from(8 * @released_bytes)
 }
 
 fn Writer.check_all_filled(self) fails WriteError {
@@ -331,7 +331,7 @@ inline fn signed_field(value: Int, width: Int) -> u64 fails WriteError {
 pub spec fn Writer.held(self) -> [Bool] {
   claim result.size == @position() - 8 * @released_bytes
 
-  @buffer.list()[8 * (@released_bytes - @dropped_bytes)..]
+  @buffer.list()[@buffer.index_of(8 * @released_bytes)..]
 }
 
 // Returns the last bits that were written, or no bits if some of them have been handed over.
@@ -347,7 +347,7 @@ pub spec fn Writer.bits_in(self, gap: Gap) -> [Bool] {
 
 // Whether this writer has some more bits after the earlier one's, and is otherwise the same.
 pub spec fn Writer.has_appended(self, earlier: Writer, count: Int) -> Bool {
-  8 * @dropped_bytes + @buffer.size == 8 * earlier.dropped_bytes + earlier.buffer.size + count
+  @position() == earlier.position() + count
     and @released_bytes == earlier.released_bytes
     and identical(@gaps, earlier.gaps)
     and @order() == earlier.order()

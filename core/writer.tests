@@ -14,10 +14,9 @@ test "a stream whose bytes are taken needs only a small buffer" {
 test "gaps, alignment and cuts work far into a stream" {
   sent = 1 << 40
   var writer = Writer {
-    buffer: Buffer.new(:msb_first),
+    buffer: buffer.after_freeing(sent, :msb_first),
     gaps: Gaps.new(),
     released_bytes: sent,
-    dropped_bytes: sent,
   }
 
   writer.write_unsigned(0xa, 4)

@@ -199,9 +199,6 @@ pub spec fn Buffer.list(self) -> [Bool] {
   unpacked(@bytes, @order)[..@size]
 }
 
-// Returns how many bytes the buffer keeps, including the spare ones.
-pub spec fn Buffer.kept_bytes(self) -> Int { @bytes.size }
-
 pub spec fn Buffer.is_clean(self) -> Bool {
   are_zero(unpacked(@bytes, @order), @size, 8 * @bytes.size)
 }

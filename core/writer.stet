@@ -14,6 +14,11 @@ import ./prefix { PrefixTable }
 import ./words { word_bits }
 import ./write_error { WriteError, check_span }
 
+// The buffer frees the released bytes once they're half of its list, which also has up to 4,105
+// zeroed bytes at its end. This is that figure rounded up. It's written out, and not worked out
+// from the buffer's constants, so that raising those can't loosen what README.md promises.
+const max_excess_bytes = 4500
+
 pub type Writer {
   buffer: Buffer,
   gaps: Gaps,
@@ -22,10 +27,11 @@ pub type Writer {
 }
   claim @buffer.freed_bytes <= @released_bytes and 8 * @released_bytes <= @buffer.end()
   claim @gaps.are_before(@buffer.end())
-  // Filled gaps don't pile up, and bytes that were handed over are at most about half of the
-  // buffer.
+  // Filled gaps don't pile up.
   claim @gaps.is_compact()
-  claim 2 * (@released_bytes - @buffer.freed_bytes) <= @buffer.size / 8 + 4500
+  // Nor do released bytes. The buffer has little more of them than of those that are still held.
+  claim @released_bytes - @buffer.freed_bytes
+    <= @buffer.end() / 8 - @released_bytes + max_excess_bytes
   // No byte is released while it overlaps an unfilled gap.
   claim every gap: Gap {
     if @gaps.is_open(gap) { 8 * @released_bytes <= gap.position }
@@ -258,9 +264,6 @@ pub fn Writer.take_bytes(edit self) -> List<u8> {
   // It stops only at a byte that isn't complete, or that an open gap begins in.
   claim @released_bytes == @position() / 8
     or any gap: Gap { @is_open(gap) and gap.position / 8 == @released_bytes }
-
-  // The bytes that were handed over don't pile up, however long the stream is.
-  claim @buffer.kept_bytes() <= 2 * (@held().size / 8) + 9000
 
   end = (@gaps.first()?.position else @position()) / 8
   finished = copy @buffer.whole_bytes(@released_bytes, end)

@@ -9,7 +9,7 @@ import ./words { word_bits }
 
 // The most bytes that are zeroed ahead of need, so that they're still in the cache when they're
 // used.
-const max_spare_bytes = 4096
+const max_prezeroed_bytes = 4096
 
 // A list that hasn't held more bytes than this isn't shrunk, so that a steady stream keeps its
 // allocation.
@@ -28,7 +28,7 @@ pub type Buffer {
   pub readonly size: Int,
   pub readonly order: Order,
 } where 0 <= size and (size >> 3) + window_size <= bytes.size
-  claim @bytes.size <= @size / 8 + window_size + max_spare_bytes
+  claim @bytes.size <= @size / 8 + window_size + max_prezeroed_bytes
   claim @most_bytes <= 2 * @bytes.size + max_idle_bytes
 
 pub fn Buffer.new(order: Order) -> Buffer {
@@ -93,14 +93,14 @@ pub fn Buffer.append_ones(edit self, count: Size) {
 }
 
 fn grow(edit bytes: List<u8>, needed: Int) {
-  claim needed <= bytes.size <= max(old bytes.size, needed + max_spare_bytes)
+  claim needed <= bytes.size <= max(old bytes.size, needed + max_prezeroed_bytes)
   claim bytes == old bytes + repeated_byte(0, bytes.size - old bytes.size)
 
-  bytes.grow_to(needed + min(needed, max_spare_bytes), 0)
+  bytes.grow_to(needed + min(needed, max_prezeroed_bytes), 0)
 }
 
 // Keeps just the bits before this position. It zeroes only the bytes that held the others, and no
-// more of those than stay as spare bytes.
+// more of those than stay in the list.
 pub fn Buffer.truncate(edit self, position: Int) {
   require 8 * @freed_bytes <= position <= @end()
   claim @end() == position and @list() == (old self).list()[..@size]
@@ -111,14 +111,14 @@ pub fn Buffer.truncate(edit self, position: Int) {
   used = (@size >> 3) + 1
   @size = size
   @most_bytes = max(@most_bytes, @bytes.size)
-  @bytes.truncate(last + window_size + max_spare_bytes)
+  @bytes.truncate(last + window_size + max_prezeroed_bytes)
   @bytes[last] = fields.first_bits(@bytes[last], size & 7, @order)
   @bytes[last + 1..min(used, @bytes.size)].fill(0)
   shrink_if_sparse(edit @bytes, edit @most_bytes)
 }
 
-// Frees the spare room once under half of it is needed. The bytes that have gone since the last
-// time pay for moving the rest.
+// Gives back the idle room, once under half of the room is needed. The bytes that have gone since
+// the last time pay for moving the rest.
 inline fn shrink_if_sparse(edit bytes: List<u8>, edit most_bytes: Size) {
   if most_bytes <= 2 * bytes.size + max_idle_bytes { return }
   bytes.shrink_to_fit()

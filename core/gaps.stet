@@ -6,8 +6,17 @@ import ./fields { max_span }
 
 // Some bits that a writer has reserved. Use it only with that writer, since nothing else tells it
 // from another writer's gap with the same place and history.
-pub type Gap { serial: Size, era: Int, pub readonly position: Size, pub readonly width: Size }
-  where width <= max_span
+pub type Gap {
+  // Gaps are numbered as they're reserved, and a cut winds the count back. The number has two uses.
+  // It's part of the gap's identity, which tells it from a gap of a writer with another history.
+  // It's also a guess at the gap's slot, which `find_open` tries before it searches.
+  serial: Size,
+  // How many cuts came before it. After a cut, a new gap can have the serial number, place and
+  // width of one that was dropped, and only this tells them apart.
+  era: Int,
+  pub readonly position: Size,
+  pub readonly width: Size,
+} where width <= max_span
 
 // Returns the position just after the gap, which is where a length that it holds usually counts
 // from.
@@ -15,7 +24,7 @@ pub fn Gap.end(self) -> Int { @position + @width }
 
 // A list that hasn't held more slots than this isn't shrunk, so that a steady stream keeps its
 // allocation.
-const spare_slots = 4096
+const max_idle_slots = 4096
 
 // How many of the last slots are tried before a binary search.
 const recent_slots = 4
@@ -24,9 +33,8 @@ type Slot { gap: Gap, is_open: Bool } where gap.width > 0
 
 fn Slot.holds_open(self, gap: Gap) -> Bool { @is_open and @gap == gap }
 
-// The slots are in the sequence of the stream, and a filled gap keeps its slot until the next
-// sweep. After a cut, a new gap can have the serial number, place and width of one that was
-// dropped. So each cut begins a new era, and a gap only matches a slot of its own era.
+// The slots are in the sequence of the stream. A filled gap keeps its slot until the list is
+// cleared or shrunk.
 pub type Gaps {
   slots: List<Slot>,
   first_open: Size,
@@ -67,7 +75,7 @@ inline fn Gaps.find_open(self, gap: Gap) -> Int? {
     if @slots[i].holds_open(gap) { result == i }
   }
 
-  // The serial number gives the index, unless a later slot has been swept away.
+  // Neighboring slots have consecutive serial numbers, unless a shrink removed some between them.
   last = try @slots.last()
   guess = @slots.size - 1 - (last.gap.serial - gap.serial)
   if @slots.get(guess) is some(slot) and slot.holds_open(gap) { return guess }
@@ -141,7 +149,8 @@ pub fn Gaps.close(edit self, closed: Gap) -> Bool {
   @open_count -= 1
   while @slots.get(@first_open) is some(slot) and not slot.is_open { @first_open += 1 }
 
-  @sweep_if_due()
+  @clear_if_none_open()
+  @shrink_if_sparse()
   true
 }
 
@@ -174,42 +183,45 @@ pub fn Gaps.cut_to(edit self, position: Size) {
   }
 
   @first_open = min(@first_open, @slots.size)
+  @clear_if_none_open()
 
-  // The count goes back too, since it has to stay within the bits.
-  @next_serial = if @open_count > 0 and @slots.last() is some(slot) {
-    slot.gap.serial + 1
-  } else {
-    0
-  }
-
+  // The numbering goes on from the last slot, so it starts again if the list was just cleared. That
+  // keeps it within the bits, and keeps the guess in `find_open` right.
+  @next_serial = if @slots.last() is some(slot) { slot.gap.serial + 1 } else { 0 }
   @era += 1
-  @sweep_if_due()
+  @shrink_if_sparse()
 }
 
-// Drops the filled gaps' slots if no gap is open. If under a quarter of the room is needed, it
-// frees the rest too. The gaps that were filled or dropped since the last time pay for that work.
-inline fn Gaps.sweep_if_due(edit self) {
+// Empties the list whenever no gap is open. It keeps its room for the next gaps.
+inline fn Gaps.clear_if_none_open(edit self) {
+  claim every gap: Gap { @is_open(gap) == (old self).is_open(gap) }
+  claim every position: Int {
+    if (old self).are_before(position) { @are_before(position) }
+  }
+
+  if @open_count > 0 { return }
+  @slots.clear()
+  @first_open = 0
+}
+
+// Removes the filled gaps' slots and gives back the idle room, once under a quarter of the room is
+// needed. The gaps that were filled or dropped since the last time pay for that work.
+inline fn Gaps.shrink_if_sparse(edit self) {
   claim @is_compact()
   claim every gap: Gap { @is_open(gap) == (old self).is_open(gap) }
   claim every position: Int {
     if (old self).are_before(position) { @are_before(position) }
   }
 
-  if @open_count == 0 {
-    @slots.clear()
-    @first_open = 0
-  }
-
-  if @most_slots > 4 * @open_count + spare_slots {
-    @slots.retain(slot => slot.is_open)
-    @slots.shrink_to_fit()
-    @first_open = 0
-    @most_slots = @slots.size
-  }
+  if @most_slots <= 4 * @open_count + max_idle_slots { return }
+  @slots.retain(slot => slot.is_open)
+  @slots.shrink_to_fit()
+  @first_open = 0
+  @most_slots = @slots.size
 }
 
 // Whether filled and dropped gaps haven't piled up.
-pub spec fn Gaps.is_compact(self) -> Bool { @most_slots <= 4 * @open_count + spare_slots }
+pub spec fn Gaps.is_compact(self) -> Bool { @most_slots <= 4 * @open_count + max_idle_slots }
 
 // Whether every gap that has a slot ends at or before this position, and the next serial
 // number is no larger than it.

@@ -223,7 +223,7 @@ test "a gap of no bits doesn't stop a cut, and still takes an empty value after 
 }
 
 // A dropped bit that was left in the buffer would show through the zeros. The larger size is more
-// than the spare bytes that the buffer keeps.
+// than the buffer zeroes ahead of need.
 test "no dropped bit comes back, wherever the cut is and however much it drops" {
   order = each(Order.all)
   ones = List.filled(each(20, 10_000), u8(0xff))

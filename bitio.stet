@@ -16,7 +16,6 @@ import ./core/write_error
 import ./core/writer
 
 pub type Order = fields.Order
-pub type Boundary = fields.Boundary
 pub type Bits = bits.Bits
 
 pub type Reader = reader.Reader

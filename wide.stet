@@ -8,8 +8,8 @@ import big { Integer, Nat }
 
 import ./bitio { Bits, Gap, Order, ReadError, Reader, WriteError, Writer }
 import ./core/layout { as_signed, is_signed_of, is_unsigned_of, signed, unpacked, unsigned }
+import ./core/limits
 import ./core/numbers
-import ./core/write_error { check_span }
 
 pub fn write_unsigned(edit writer: Writer, value: Nat, width: Int) fails WriteError {
   claim succeeds == (width <= 1 << 32 and is_unsigned_of(value.value(), width))
@@ -23,7 +23,7 @@ pub fn write_unsigned(edit writer: Writer, value: Nat, width: Int) fails WriteEr
     identical(writer, old writer)
   }
 
-  check_span(width)
+  limits.check_width(width)
   bytes = field_bytes(value, width, writer.order())
   writer.write_bits(field_bits(bytes, width, writer.order()))
 }
@@ -40,7 +40,7 @@ pub fn write_signed(edit writer: Writer, value: Integer, width: Int) fails Write
     identical(writer, old writer)
   }
 
-  check_span(width)
+  limits.check_width(width)
   write_unsigned(edit writer, from_signed(value, width), width)
 }
 

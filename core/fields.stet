@@ -13,13 +13,7 @@ pub type Order = msb_first | lsb_first
 pub const max_width = 64
 pub const window_size = 9
 
-// The widest gap or big number that a writer takes, and its largest boundary. That's 512 MiB.
-pub const max_span = 1 << 32
-
 pub type Width = Int where 0 <= it <= max_width
-
-// A number of bits to align to, for a user's own signatures. `align` itself takes any Int.
-pub type Boundary = Size where it > 0
 
 // How many bits of its first byte come before a field.
 type Shift = Int where 0 <= it < 8

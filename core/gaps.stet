@@ -2,7 +2,7 @@
 // call takes at most logarithmic time, amortized, whatever the sequence in which the gaps are
 // filled or dropped.
 
-import ./fields { max_span }
+import ./limits { width_limit }
 
 // Some bits that a writer has reserved. Use it only with that writer, since nothing else tells it
 // from another writer's gap with the same place and history.
@@ -16,7 +16,7 @@ pub type Gap {
   era: Int,
   pub readonly position: Size,
   pub readonly width: Size,
-} where width <= max_span
+} where width <= width_limit
 
 // Returns the position just after the gap, which is where a length that it holds usually counts
 // from.
@@ -110,7 +110,7 @@ pub fn Gaps.first(self) -> Gap? {
 // A gap of no bits overlaps no byte and has nothing to wait for, so it's never open.
 pub fn Gaps.open(edit self, position: Size, width: Size) -> Gap {
   require @slots.size == 0 or @slots[@slots.size - 1].gap.end() <= position
-  require @next_serial <= position, width <= max_span
+  require @next_serial <= position, width <= width_limit
   claim result.position == position and result.width == width
   claim not (old self).has_passed(result, position)
   claim every gap: Gap {

@@ -1,7 +1,5 @@
 // Why a write is refused. The codes fail with it too, when they're asked for a size.
 
-import ./fields
-
 pub type WriteError =
   | too_wide(needed: Int, width: Int)
   | bad_width(Int)       // For a number of over 64 bits, use the module `wide`.
@@ -44,10 +42,4 @@ WriteError is Shown {
         "can't cut to bit {position}, which is inside the open gap at bit {gap_position}"
     }
   }
-}
-
-// Refuses a width that no gap or big number may have.
-pub inline fn check_span(width: Int) fails WriteError {
-  if width < 0 { fail :negative_width(width) }
-  if width > fields.max_span { fail :width_over_limit(width) }
 }

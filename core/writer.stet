@@ -10,9 +10,10 @@ import ./codes { NumberCode, Parts, SignedCode }
 import ./fields { Order }
 import ./gaps { Gap, Gaps }
 import ./layout { are_zero, is_signed_of, is_unsigned_of, signed, unpacked, unsigned, zeros }
+import ./limits
 import ./prefix { PrefixTable }
 import ./words { word_bits }
-import ./write_error { WriteError, check_span }
+import ./write_error { WriteError }
 
 // The buffer frees the released bytes once they're half of its list, which also has up to 4,105
 // zeroed bytes at its end. This is that figure rounded up. It's written out, and not worked out
@@ -160,7 +161,7 @@ pub inline fn Writer.align(edit self, boundary: Int = 8) fails WriteError {
 
   claim if succeeds { @position() % boundary == 0 }
 
-  if not 1 <= boundary <= fields.max_span { fail :bad_boundary(boundary) }
+  limits.check_boundary(boundary)
   @buffer.append_zeros(fields.padding(@position(), boundary))
 }
 
@@ -174,7 +175,7 @@ pub fn Writer.reserve(edit self, width: Int) -> Gap fails WriteError {
     identical(self, old self)
   }
 
-  check_span(width)
+  limits.check_width(width)
   gap = @gaps.open(@position(), width)
   @buffer.append_zeros(width)
   gap

@@ -166,59 +166,38 @@ spec fn goes_on_from(whole: Reader, arrived: Reader) -> Bool {
   arrived.unread().is_prefix_of(whole.unread()) and arrived.order() == whole.order()
 }
 
+// No call makes a writer panic. Its other claims only cover calls that return, so a call that
+// panicked would meet them all.
+pub fn writer_never_panics(edit writer: Writer, call: Call) fails WriteError {
+  proved require is_within_limits(writer, call)
+  claim never panics
+
+  match call {
+    :write(value, width) => write(edit writer, value, width)
+    :write_code(coded) => write_code(edit writer, coded)
+    :write_bit(bit) => writer.write_bit(bit)
+    :write_bits(bits) => writer.write_bits(bits)
+    :write_bytes(bytes) => writer.write_bytes(bytes)
+    :align(boundary) => writer.align(boundary)
+    :reserve(width) => _ = writer.reserve(width)
+    :fill(gap, value) => fill(edit writer, gap, value)
+    :fill_bits(gap, bits) => writer.fill_bits(gap, bits)
+    :cut_to(position) => writer.cut_to(position)
+    :take_bytes => _ = writer.take_bytes()
+    :finish => _ = writer.finish()
+  }
+}
+
 // Past some length a position has to overflow. This one is 32 TiB.
 const max_bits = 1 << 48
 
-// The writer's claims only cover calls that return, so a call that panicked would meet them all.
-pub fn writer_never_panics(edit writer: Writer, call: Call) fails WriteError {
-  require writer.position() <= max_bits
-  claim never panics
-
-  match call {
-    :write(:unsigned(number), width) => writer.write_unsigned(number, width)
-    :write(:signed(number), width) => writer.write_signed(number, width)
-    :write_bit(bit) => writer.write_bit(bit)
-    :write_bits(bits) => if bits.size <= max_bits { writer.write_bits(bits) }
-    :write_bytes(bytes) => if 8 * bytes.size <= max_bits { writer.write_bytes(bytes) }
-    :align(boundary) => writer.align(boundary)
-    :reserve(width) => _ = writer.reserve(width)
-    :fill(gap, :unsigned(number)) => writer.fill_unsigned(gap, number)
-    :fill(gap, :signed(number)) => writer.fill_signed(gap, number)
-    :fill_bits(gap, bits) => writer.fill_bits(gap, bits)
-    :take_bytes => _ = writer.take_bytes()
-    :finish => _ = writer.finish()
-    // The next laws cover big numbers, codes and cuts.
-    :write(_, _) | :fill(_, _) | :write_code(_) | :cut_to(_) => {}
-  }
-}
-
-// This is a law of its own only because one proof of both is slow.
-pub fn wide_never_panics(edit writer: Writer, call: Call) fails WriteError {
-  require writer.position() <= max_bits
-  claim never panics
-
-  match call {
-    :write(:big_unsigned(number), width) => wide.write_unsigned(edit writer, number, width)
-    :write(:big_signed(number), width) => wide.write_signed(edit writer, number, width)
-    :fill(gap, :big_unsigned(number)) => wide.fill_unsigned(edit writer, gap, number)
-    :fill(gap, :big_signed(number)) => wide.fill_signed(edit writer, gap, number)
-    else => {}
-  }
-}
-
-pub fn codes_never_panic(edit writer: Writer, coded: Coded) fails WriteError {
-  require writer.position() <= max_bits
-  claim never panics
-
-  write_code(edit writer, coded)
-}
-
-// Only the count of cuts can overflow. At one a nanosecond, that would take 292 years.
-pub fn cut_never_panics(edit writer: Writer, position: Int) fails WriteError {
-  proved require writer.position() <= max_bits, writer.cut_count() < Int.max_value()
-  claim never panics
-
-  writer.cut_to(position)
+// These are all of that law's exceptions. The count of cuts can overflow too, though at one a
+// nanosecond that would take 292 years.
+spec fn is_within_limits(writer: Writer, call: Call) -> Bool {
+  writer.position() <= max_bits
+    and if call is :write_bits(bits) { bits.size <= max_bits }
+    and if call is :write_bytes(bytes) { 8 * bytes.size <= max_bits }
+    and if call is :cut_to(_) { writer.cut_count() < Int.max_value() }
 }
 
 // Every call of a reader that can be refused. Any number may come from the input, so each is a

@@ -119,7 +119,7 @@ pub fn closed_gap_stays_closed(order: Order, before: [Call], width: Size, after:
       stream.writer.has_passed(gap) and stream.writer.is_open(gap) != was_closed
     }
 
-    stream.make(call, 0, 0) catch _ {}
+    stream.make(call) catch _ {}
     if was_closed and stream.writer.is_open(gap) { return false }
     was_closed = not stream.writer.is_open(gap)
   }
@@ -265,14 +265,15 @@ fn Stream.after(order: Order, calls: [Call]) -> Stream {
 
   var stream = Stream { writer: Writer.new(order), sent: [] }
   for call in calls {
-    stream.make(call, 0, 0) catch _ {}
+    stream.make(call) catch _ {}
   }
 
   stream
 }
 
-// Makes the calls, going on past any that's refused, and returns the whole stream's bytes. Here and
-// in `make`, start and width only say which bits the claim is about.
+// Makes the calls, going on past any that's refused, and returns the whole stream's bytes. It fails
+// if a cut drops any of the bits that start and width stand for, which are those that a law is
+// about.
 fn Stream.finish_after(edit self, calls: [Call], start: Int, width: Int) -> List<u8>
     fails WriteError | Dropped {
   claim if succeeds and (old self).is_settled(start, width) {
@@ -285,11 +286,11 @@ fn Stream.finish_after(edit self, calls: [Call], start: Int, width: Int) -> List
     // This is the heart of each law: what's settled stays as it is, after any number of calls.
     invariant @keeps(old self, start, width)
 
-    @make(call, start, width) catch _ { continue }
+    @make(call) catch _ { continue }
     if call is :cut_to(position) and position < start + width { fail Dropped {} }
   }
 
-  @make(:finish, start, width)
+  @make(:finish)
   @sent
 }
 
@@ -302,10 +303,15 @@ spec fn Stream.keeps(self, earlier: Stream, start: Int, width: Int) -> Bool {
 }
 
 // No call changes a bit that's settled, apart from a cut that drops it.
-fn Stream.make(edit self, call: Call, start: Int, width: Int) fails WriteError {
+fn Stream.make(edit self, call: Call) fails WriteError {
   claim @writer.order() == (old self).writer.order()
-  claim @keeps(old self, start, width)
-    or succeeds and call is :cut_to(position) and position < start + width
+  claim every start: Int {
+    every width: Int {
+      @keeps(old self, start, width)
+        or succeeds and call is :cut_to(position) and position < start + width
+    }
+  }
+
   claim every gap: Gap {
     if (old self).writer.has_passed(gap) {
       @writer.has_passed(gap) and if @writer.is_open(gap) { (old self).writer.is_open(gap) }

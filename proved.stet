@@ -1,5 +1,9 @@
 // The laws that take several calls to state. Each is a function that makes the real calls, and the
 // prover shows that it returns true. The package's users can't import this file.
+//
+// - Reading back: a number, a bit string or a code comes out as it went in, amid any other calls.
+// - Writing: a closed gap stays closed, a size is refused just where its write is, and no panics.
+// - Reading: a number that's called damaged couldn't be mended by more bits, and no panics.
 
 import big { Integer, Nat }
 
@@ -34,6 +38,8 @@ pub type Call =
 
 // A cut was accepted that dropped some of the bits that a law is about.
 pub data Dropped {}
+
+// ---- Reading back ----
 
 // A number reads back exactly, whatever calls come before it and after it. The law fails only if
 // the writer refuses the number, a later cut drops some of it, or a gap is still open at the end.
@@ -107,6 +113,8 @@ pub fn code_reads_back(order: Order, before: [Call], coded: Coded, after: [Call]
   has_code_at(bytes, order, position, coded, size)
 }
 
+// ---- Writing ----
+
 // Once a gap has been filled or dropped, it's never open again, whatever is reserved in its place.
 pub fn closed_gap_stays_closed(order: Order, before: [Call], width: Size, after: [Call]) -> Bool
     fails WriteError {
@@ -140,30 +148,6 @@ pub fn size_is_refused_with_write(edit writer: Writer, coded: Coded) -> Bool {
 
   write_code(edit writer, coded) catch _ { return not has_size }
   has_size
-}
-
-// A number is only called damaged if no further bits could mend it. So a decoder that gives up on
-// what has arrived so far never loses a value.
-pub fn damage_is_final(arrived: Reader, whole: Reader, code: NumberCode) -> Bool {
-  claim if goes_on_from(whole, arrived) { result }
-
-  _ = whole.peek_code(code) catch _ { return true }
-  var reader = arrived
-  _ = reader.read_code(code) catch e { return e is :too_short(_, _) }
-  true
-}
-
-pub fn signed_damage_is_final(arrived: Reader, whole: Reader, code: SignedCode) -> Bool {
-  claim if goes_on_from(whole, arrived) { result }
-
-  _ = whole.peek_signed_code(code) catch _ { return true }
-  var reader = arrived
-  _ = reader.read_signed_code(code) catch e { return e is :too_short(_, _) }
-  true
-}
-
-spec fn goes_on_from(whole: Reader, arrived: Reader) -> Bool {
-  arrived.unread().is_prefix_of(whole.unread()) and arrived.order() == whole.order()
 }
 
 // No call makes a writer panic. Its other claims only cover calls that return, so a call that
@@ -200,6 +184,32 @@ spec fn is_within_limits(writer: Writer, call: Call) -> Bool {
     and if call is :cut_to(_) { writer.cut_count() < Int.max_value() }
 }
 
+// ---- Reading ----
+
+// A number is only called damaged if no further bits could mend it. So a decoder that gives up on
+// what has arrived so far never loses a value.
+pub fn damage_is_final(arrived: Reader, whole: Reader, code: NumberCode) -> Bool {
+  claim if goes_on_from(whole, arrived) { result }
+
+  _ = whole.peek_code(code) catch _ { return true }
+  var reader = arrived
+  _ = reader.read_code(code) catch e { return e is :too_short(_, _) }
+  true
+}
+
+pub fn signed_damage_is_final(arrived: Reader, whole: Reader, code: SignedCode) -> Bool {
+  claim if goes_on_from(whole, arrived) { result }
+
+  _ = whole.peek_signed_code(code) catch _ { return true }
+  var reader = arrived
+  _ = reader.read_signed_code(code) catch e { return e is :too_short(_, _) }
+  true
+}
+
+spec fn goes_on_from(whole: Reader, arrived: Reader) -> Bool {
+  arrived.unread().is_prefix_of(whole.unread()) and arrived.order() == whole.order()
+}
+
 // Every call of a reader that can be refused. Any number may come from the input, so each is a
 // plain Int. A parameter with a narrower type would be tested in the caller, and panic there.
 pub type ReadCall =
@@ -222,6 +232,7 @@ pub type ReadCall =
   | rewind(Mark)
   | subreader(Int)
 
+// No call makes a reader panic, whatever its input.
 pub fn reader_never_panics(edit reader: Reader, call: ReadCall) fails ReadError {
   claim never panics
 
@@ -247,6 +258,8 @@ pub fn reader_never_panics(edit reader: Reader, call: ReadCall) fails ReadError 
   }
 }
 
+// ---- Helpers for the laws ----
+
 // A writer, and all the bytes that it has handed over.
 type Stream { writer: Writer, sent: List<u8> }
   claim @sent.size == @writer.released_bytes
@@ -271,9 +284,8 @@ fn Stream.after(order: Order, calls: [Call]) -> Stream {
   stream
 }
 
-// Makes the calls, going on past any that's refused, and returns the whole stream's bytes. It fails
-// if a cut drops any of the bits that start and width stand for, which are those that a law is
-// about.
+// Makes the calls, going on past any that's refused, and returns the whole stream's bytes. Start
+// and width give the bits that a law is about, and it fails if a cut drops any of those.
 fn Stream.finish_after(edit self, calls: [Call], start: Int, width: Int) -> List<u8>
     fails WriteError | Dropped {
   claim if succeeds and (old self).is_settled(start, width) {

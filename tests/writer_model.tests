@@ -1,29 +1,16 @@
-// Runs generated lists of calls on the package and on a plain model of SPEC.md, and compares them
-// after each call.
+// Runs generated lists of calls on a writer and on a plain model of it, and compares them after
+// each call.
 
-import bitio {
-  Bits, Gap, Mark, NumberCode, Order, PrefixTable, ReadError, Reader, SignedCode, Writer,
-}
+import bitio { Bits, Gap, NumberCode, Order, PrefixTable, SignedCode, Writer }
+import ./drawn { AnyBoundary, AnyK, AnySymbol, AnyWidth, Count, index_for, pairs }
 import ./plain
-import ./plain_codes { Answer }
+import ./plain_codes
 
-// These go one beyond each end of the widths that a number can have.
-type AnyWidth = Int where -1 <= it <= 65
-type Count = Int where 0 <= it <= 150
 type AnyCount = Int where -1 <= it <= 150
-type AnyBoundary = Int where -2 <= it <= 40
 type OverLimit = Int where it > 1 << 32
-
-// A shift makes values of every size likely. A pick chooses one of the gaps so far, open or not.
 type Shift = Int where 0 <= it < 64
 
-// Each of these goes one beyond each end of its range too.
-type AnyK = Int where -1 <= it <= 64
-type AnySymbol = Int where -1 <= it <= 8
-
-// This table has long and short codes, unused symbols and unused room.
-const pairs: List<(Int, Int)> = [(7, 3), (0, 1), (5, 0), (2, 3), (3, 4), (6, 32), (1, 11)]
-
+// A shift makes values of every size likely. A pick chooses one of the gaps so far, open or not.
 type WriteStep =
   | unsigned(value: u64, shift: Shift, width: AnyWidth)
   | signed(value: Int, shift: Shift, width: AnyWidth)
@@ -135,7 +122,7 @@ test "a writer agrees with it when gaps and cuts keep meeting" (
 }
 
 fn check_writer(order: Order, steps: [WriteStep]) {
-  var writer = Writer.new(order), model = PlainWriter { order }, gaps = List<(Int, Gap)>()
+  var writer = Writer.new(order), model = PlainWriter { order }, gaps = List<Gap>()
   table = PrefixTable.of_pairs(pairs)
   codes = plain_codes.table(pairs) else panic("the table is a valid one")
   for step in steps {
@@ -204,10 +191,11 @@ fn check_writer(order: Order, steps: [WriteStep]) {
       :reserve(width) => {
         gap = writer.reserve(width)
         expect gap.position == model.bits.size and gap.width == width
-        gaps.push((model.gaps.size, gap))
+        gaps.push(gap)
         model.reserve(width)
       }
-      :fill_unsigned(pick, value, shift) => if picked(gaps, pick) is some((index, gap)) {
+      :fill_unsigned(pick, value, shift) => if index_for(pick, gaps.size) is some(index) {
+        gap = gaps[index]
         field = plain_number(value >> shift, gap.width, false, order)
         if field is some(bits) and model.fill(index, bits) {
           writer.fill_unsigned(gap, value >> shift)
@@ -215,7 +203,8 @@ fn check_writer(order: Order, steps: [WriteStep]) {
           expect writer.fill_unsigned(gap, value >> shift) fails _
         }
       }
-      :fill_signed(pick, value, shift) => if picked(gaps, pick) is some((index, gap)) {
+      :fill_signed(pick, value, shift) => if index_for(pick, gaps.size) is some(index) {
+        gap = gaps[index]
         field = plain_number(value >> shift, gap.width, true, order)
         if field is some(bits) and model.fill(index, bits) {
           writer.fill_signed(gap, value >> shift)
@@ -223,7 +212,8 @@ fn check_writer(order: Order, steps: [WriteStep]) {
           expect writer.fill_signed(gap, value >> shift) fails _
         }
       }
-      :fill_bits(pick, start, source_order) => if picked(gaps, pick) is some((index, gap)) {
+      :fill_bits(pick, start, source_order) => if index_for(pick, gaps.size) is some(index) {
+        gap = gaps[index]
         bits = source_bits(start, gap.width, source_order)
         if model.fill(index, plain_source_bits(start, gap.width, source_order)) {
           writer.fill_bits(gap, bits)
@@ -235,7 +225,8 @@ fn check_writer(order: Order, steps: [WriteStep]) {
         position = match cut {
           :anywhere(number) => number
           :from_end(count) => model.bits.size - count
-          :near_gap(pick, offset) => (picked(model.gaps, pick)?.start else 0) + offset
+          :near_gap(pick, offset) =>
+            offset + (index_for(pick, gaps.size).map(index => model.gaps[index].start) else 0)
         }
 
         if model.cut(position) {
@@ -254,11 +245,11 @@ fn check_writer(order: Order, steps: [WriteStep]) {
     }
 
     expect writer.position() == model.bits.size and 8 * writer.released_bytes == model.taken
-    for (index, gap) in gaps { expect writer.is_open(gap) == model.gaps[index].is_open }
+    for index, gap in gaps { expect writer.is_open(gap) == model.gaps[index].is_open }
   }
 
   // Every bit is compared in the end, including those that a gap was still holding back.
-  for (index, gap) in gaps {
+  for index, gap in gaps {
     if model.fill(index, plain_source_bits(0, gap.width, order)) {
       writer.fill_bits(gap, source_bits(0, gap.width, order))
     }
@@ -272,218 +263,3 @@ fn check_writer(order: Order, steps: [WriteStep]) {
 
 // Keeps a Rice code's run under 256 bits, since the model has a Bool for each.
 fn rice_shift(shift: Shift, k: AnyK) -> Int { max(shift, 56 - k) }
-
-fn picked<T: Copy>(items: [T], pick: u8) -> T? {
-  if items.is_empty() { none } else { items[Int(pick) % items.size] }
-}
-
-type ReadStep =
-  | unsigned(AnyWidth)
-  | signed(AnyWidth)
-  | code(CodeRead)
-  | bits(Count)
-  | skip(Int)
-  | align(AnyBoundary)
-  | mark
-  | rewind(pick: u8)
-  | enter_subreader(Count)
-  | leave_subreader
-
-type CodeRead =
-  | unary(is_of_ones: Bool)
-  | number(k: AnyK, is_rice: Bool)
-  | signed(k: AnyK, is_rice: Bool)
-  | symbol
-
-// Peeks at a code and then reads it, and returns how many bits the plain version says that takes.
-fn check_code(
-  edit reader: Reader,
-  call: CodeRead,
-  unread: [Bool],
-  table_pairs: [(Int, Int)],
-) -> Int {
-  order = reader.order()
-  (peeked, got, expected) = match call {
-    :unary(is_of_ones) => {
-      code: NumberCode = if is_of_ones { :unary_of_ones } else { :unary_of_zeros }
-      (
-        answer(() => reader.peek_code(code)),
-        answer(() => reader.read_code(code)),
-        plain_codes.read_number(unread, code, order),
-      )
-    }
-    :number(k, is_rice) => {
-      code: NumberCode = if is_rice { :rice(k) } else { :exp_golomb(k) }
-      (
-        answer(() => reader.peek_code(code)),
-        answer(() => reader.read_code(code)),
-        plain_codes.read_number(unread, code, order),
-      )
-    }
-    :signed(k, is_rice) => {
-      code: SignedCode = if is_rice { :rice(k) } else { :exp_golomb(k) }
-      (
-        answer(() => reader.peek_signed_code(code)),
-        answer(() => reader.read_signed_code(code)),
-        plain_codes.read_signed(unread, code, order),
-      )
-    }
-    :symbol => {
-      table = PrefixTable.of_pairs(table_pairs)
-      codes = plain_codes.table(table_pairs) else panic("the table should have been refused")
-      (
-        answer(() => reader.peek_symbol(table)),
-        answer(() => reader.read_symbol(table)),
-        plain_codes.read_symbol(unread, codes),
-      )
-    }
-  }
-
-  expect peeked == got and got == expected.answer
-  expected.size
-}
-
-fn answer(call: fn() -> i128 fails ReadError) -> Answer {
-  :found(call()) catch e {
-    match e {
-      :too_short(_, _) => :too_short
-      :damaged(_) => :damaged
-      :bad_k(_) => :bad_k
-      else => panic("a code can't fail with: {e}")
-    }
-  }
-}
-
-type PlainReader { start: Int, position: Int, end: Int }
-
-// Returns the next bits, or none if there aren't that many.
-fn PlainReader.next(edit self, input: [Bool], count: Int) -> List<Bool>? {
-  if not 0 <= count <= @end - @position { return none }
-  @position += count
-  copy input[@position - count..@position]
-}
-
-test "a reader agrees with a plain list of bits" (
-  order: Order,
-  size: Count,
-  steps: List<ReadStep>,
-) {
-  bytes = plain.noise(size)
-  input = plain.unpack(bytes, order)
-  var reader = Reader.new(bytes, order)
-  var model = PlainReader { start: 0, position: 0, end: input.size }
-  var parents = List<(Reader, PlainReader)>(), marks = List<(Mark, Int)>()
-  for step in steps {
-    match step {
-      :unsigned(width) => if width <= 64 and model.next(input, width) is some(bits) {
-        expect reader.read_unsigned(width) == plain.unsigned(bits, order)
-      } else {
-        expect reader.read_unsigned(width) fails _
-      }
-      :signed(width) => if width <= 64 and model.next(input, width) is some(bits) {
-        expect reader.read_signed(width) == plain.signed(bits, order)
-      } else {
-        expect reader.read_signed(width) fails _
-      }
-      :code(call) =>
-        model.position += check_code(edit reader, call, input[model.position..model.end], pairs)
-      :bits(count) => if model.next(input, count) is some(bits) {
-        expect reader.read_bits(count).to_bytes() == plain.pack(bits, order)
-      } else {
-        expect reader.read_bits(count) fails :too_short(_, _)
-      }
-      :skip(count) => if model.next(input, count) is not none {
-        reader.skip(count)
-      } else {
-        expect reader.skip(count) fails _
-      }
-      :align(boundary) if boundary < 1 => { expect reader.align(boundary) fails :bad_boundary(_) }
-      :align(boundary) => {
-        var count = 0
-        while (model.position + count) % boundary != 0 { count += 1 }
-        if model.next(input, count) is not none {
-          reader.align(boundary)
-        } else {
-          expect reader.align(boundary) fails :too_short(_, _)
-        }
-      }
-      :mark => marks.push((reader.mark(), model.position))
-      :rewind(pick) => if picked(marks, pick) is some((mark, position)) {
-        if model.start <= position <= model.end {
-          reader.rewind(mark)
-          model.position = position
-        } else {
-          expect reader.rewind(mark) fails :mark_out_of_range(position)
-        }
-      }
-      :enter_subreader(count) => {
-        start = model.position
-        if model.next(input, count) is not none {
-          child = reader.subreader(count)
-          parents.push((reader, model))
-          reader = child
-          model = PlainReader { start, position: start, end: start + count }
-        } else {
-          expect reader.subreader(count) fails :too_short(_, _)
-        }
-      }
-      :leave_subreader => if parents.pop() is some(parent) { (reader, model) = parent }
-    }
-
-    expect reader.position == model.position and reader.remaining() == model.end - model.position
-  }
-}
-
-// Noise seldom has a long run, so this input is made of runs.
-test "any bits give the number that the plain version finds, or the same failure" (
-  order: Order,
-  runs: List<(Bool, Count)>,
-  calls: List<CodeRead>,
-) {
-  input = runs.flat_map(((bit, count)) => List.filled(count, bit) + [not bit])
-  bytes = plain.pack(input, order)
-  var reader = Reader.new(bytes, order).subreader(input.size), position = 0
-  for call in calls {
-    position += check_code(edit reader, call, input[position..], pairs)
-    expect reader.position == position
-  }
-}
-
-type AnyLength = Int where -1 <= it <= 33
-type Length = Int where 0 <= it <= 32
-
-test "a table is refused just when the plain version's is" (drawn: List<(AnySymbol, AnyLength)>) {
-  listed = drawn.map(((symbol, length)) => (Int(symbol), Int(length)))
-  if plain_codes.table(listed) is none {
-    expect PrefixTable.of_pairs(listed) fails _
-  } else {
-    expect PrefixTable.of_pairs(listed) succeeds
-  }
-}
-
-test "any table agrees with the plain version, on each code and on what's near it" (
-  order: Order,
-  lengths: List<Length>,
-  after: List<Bool>,
-) {
-  // The symbols count down, so that their sequence isn't the one that they're listed in.
-  listed = List.filled_by(lengths.size, i => (lengths.size - i, Int(lengths[i])))
-  codes = plain_codes.table(listed) else {
-    expect PrefixTable.of_pairs(listed) fails :too_many_codes
-    return
-  }
-
-  table = PrefixTable.of_pairs(listed)
-  for code in codes {
-    var writer = Writer.new(order)
-    writer.write_symbol(code.symbol, table)
-    expect writer.finish() == plain.pack(code.bits, order)
-
-    for size in [code.bits.size, code.bits.size - 1, code.bits.size / 2] {
-      input = code.bits[..size] + after
-      bytes = plain.pack(input + plain_codes.ones(32), order)
-      var reader = Reader.new(bytes, order).subreader(input.size)
-      expect check_code(edit reader, :symbol, input, listed) == reader.position
-    }
-  }
-}

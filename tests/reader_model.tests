@@ -34,7 +34,7 @@ fn check_code(
   order = reader.order()
   (peeked, got, expected) = match call {
     :unary(is_of_ones) => {
-      code: NumberCode = if is_of_ones { :unary_of_ones } else { :unary_of_zeros }
+      code = drawn.unary_code(is_of_ones)
       (
         answer(() => reader.peek_code(code)),
         answer(() => reader.read_code(code)),
@@ -42,7 +42,7 @@ fn check_code(
       )
     }
     :number(k, is_rice) => {
-      code: NumberCode = if is_rice { :rice(k) } else { :exp_golomb(k) }
+      code = drawn.number_code(k, is_rice)
       (
         answer(() => reader.peek_code(code)),
         answer(() => reader.read_code(code)),
@@ -50,7 +50,7 @@ fn check_code(
       )
     }
     :signed(k, is_rice) => {
-      code: SignedCode = if is_rice { :rice(k) } else { :exp_golomb(k) }
+      code = drawn.signed_code(k, is_rice)
       (
         answer(() => reader.peek_signed_code(code)),
         answer(() => reader.read_signed_code(code)),
@@ -182,8 +182,8 @@ test "any bits give the number that the plain version finds, or the same failure
 type AnyLength = Int where -1 <= it <= 33
 type Length = Int where 0 <= it <= 32
 
-test "a table is refused just when the plain version's is" (drawn: List<(AnySymbol, AnyLength)>) {
-  listed = drawn.map(((symbol, length)) => (Int(symbol), Int(length)))
+test "a table is refused just when the plain version's is" (given: List<(AnySymbol, AnyLength)>) {
+  listed = given.map(((symbol, length)) => (Int(symbol), Int(length)))
   if plain_codes.table(listed) is none {
     expect PrefixTable.of_pairs(listed) fails _
   } else {

@@ -1,8 +1,11 @@
 // Runs generated lists of calls on a writer and on a plain model of it, and compares them after
 // each call.
 
-import bitio { Bits, Gap, NumberCode, Order, PrefixTable, SignedCode, Writer }
-import ./drawn { AnyBoundary, AnyK, AnySymbol, AnyWidth, Count, index_for, pairs }
+import bitio { Bits, Gap, NumberCode, Order, PrefixTable, Writer }
+import ./drawn {
+  AnyBoundary, AnyK, AnySymbol, AnyWidth, Count, index_for, number_code, pairs, signed_code,
+  unary_code,
+}
 import ./plain
 import ./plain_codes
 
@@ -82,12 +85,53 @@ fn PlainWriter.take_bytes(edit self) -> List<u8> {
   bytes
 }
 
-// Returns a number's field, or none if the field wouldn't read back as that number.
-fn plain_number(value: i128, width: Int, is_signed: Bool, order: Order) -> List<Bool>? {
+// A number, and whether it goes through the writer's unsigned calls or its signed ones.
+type Number = unsigned(u64) | signed(Int)
+
+fn Number.write(self, edit writer: Writer, width: Int) {
+  match self {
+    :unsigned(value) => writer.write_unsigned(value, width)
+    :signed(value) => writer.write_signed(value, width)
+  }
+}
+
+fn Number.fill(self, edit writer: Writer, gap: Gap) {
+  match self {
+    :unsigned(value) => writer.fill_unsigned(gap, value)
+    :signed(value) => writer.fill_signed(gap, value)
+  }
+}
+
+fn Number.write_code(self, edit writer: Writer, k: Int, is_rice: Bool) {
+  match self {
+    :unsigned(value) => writer.write_code(value, number_code(k, is_rice))
+    :signed(value) => writer.write_signed_code(value, signed_code(k, is_rice))
+  }
+}
+
+// Returns its field, or none if the field wouldn't read back as this number.
+fn Number.plain_field(self, width: Int, order: Order) -> List<Bool>? {
   if not 0 <= width <= 64 { return none }
+  value: i128 = match self {
+    :unsigned(number) => number
+    :signed(number) => number
+  }
+
   bits = plain.field(value, width, order)
-  read_back = if is_signed { plain.signed(bits, order) } else { plain.unsigned(bits, order) }
+  read_back = if self is :signed(_) {
+    plain.signed(bits, order)
+  } else {
+    plain.unsigned(bits, order)
+  }
+
   if read_back == value { bits } else { none }
+}
+
+fn Number.plain_code(self, k: Int, is_rice: Bool, order: Order) -> List<Bool> {
+  match self {
+    :unsigned(value) => plain_codes.number_bits(value, number_code(k, is_rice), order)
+    :signed(value) => plain_codes.signed_bits(value, signed_code(k, is_rice), order)
+  }
 }
 
 const source: List<u8> = plain.noise(40)
@@ -122,144 +166,167 @@ test "a writer agrees with it when gaps and cuts keep meeting" (
 }
 
 fn check_writer(order: Order, steps: [WriteStep]) {
-  var writer = Writer.new(order), model = PlainWriter { order }, gaps = List<Gap>()
-  table = PrefixTable.of_pairs(pairs)
-  codes = plain_codes.table(pairs) else panic("the table is a valid one")
+  var trial = Trial { writer: Writer.new(order), model: PlainWriter { order } }
   for step in steps {
-    match step {
-      :unsigned(value, shift, width) => {
-        if plain_number(value >> shift, width, false, order) is some(bits) {
-          writer.write_unsigned(value >> shift, width)
-          model.append(bits)
-        } else {
-          expect writer.write_unsigned(value >> shift, width) fails _
-        }
-      }
-      :signed(value, shift, width) => {
-        if plain_number(value >> shift, width, true, order) is some(bits) {
-          writer.write_signed(value >> shift, width)
-          model.append(bits)
-        } else {
-          expect writer.write_signed(value >> shift, width) fails _
-        }
-      }
-      :unary(count, is_of_ones) => {
-        code: NumberCode = if is_of_ones { :unary_of_ones } else { :unary_of_zeros }
-        writer.write_code(u64(count), code)
-        model.append(plain_codes.number_bits(count, code, order))
-      }
-      :code(value, shift, k, is_rice) => {
-        code: NumberCode = if is_rice { :rice(k) } else { :exp_golomb(k) }
-        number = value >> if is_rice { rice_shift(shift, k) } else { shift }
-        if 0 <= k <= 63 {
-          writer.write_code(number, code)
-          model.append(plain_codes.number_bits(number, code, order))
-        } else {
-          expect writer.write_code(number, code) fails :bad_k(k)
-        }
-      }
-      :signed_code(value, shift, k, is_rice) => {
-        code: SignedCode = if is_rice { :rice(k) } else { :exp_golomb(k) }
-        number = value >> if is_rice { rice_shift(shift, k) } else { shift }
-        if 0 <= k <= 63 {
-          writer.write_signed_code(number, code)
-          model.append(plain_codes.signed_bits(number, code, order))
-        } else {
-          expect writer.write_signed_code(number, code) fails :bad_k(k)
-        }
-      }
-      :symbol(symbol) => if codes.first_where(code => code.symbol == symbol) is some(code) {
-        writer.write_symbol(symbol, table)
-        model.append(code.bits)
-      } else {
-        expect writer.write_symbol(symbol, table) fails :no_code(symbol)
-      }
-      :splice(start, size, source_order) => {
-        writer.write_bits(source_bits(start, size, source_order))
-        model.append(plain_source_bits(start, size, source_order))
-      }
-      :over_limit(number) => {
-        expect writer.align(number) fails :bad_boundary(number)
-        expect writer.reserve(number) fails :width_over_limit(number)
-      }
-      :align(boundary) if boundary < 1 => { expect writer.align(boundary) fails :bad_boundary(_) }
-      :align(boundary) => {
-        writer.align(boundary)
-        model.align(boundary)
-      }
-      :reserve(width) if width < 0 => { expect writer.reserve(width) fails :negative_width(_) }
-      :reserve(width) => {
-        gap = writer.reserve(width)
-        expect gap.position == model.bits.size and gap.width == width
-        gaps.push(gap)
-        model.reserve(width)
-      }
-      :fill_unsigned(pick, value, shift) => if index_for(pick, gaps.size) is some(index) {
-        gap = gaps[index]
-        field = plain_number(value >> shift, gap.width, false, order)
-        if field is some(bits) and model.fill(index, bits) {
-          writer.fill_unsigned(gap, value >> shift)
-        } else {
-          expect writer.fill_unsigned(gap, value >> shift) fails _
-        }
-      }
-      :fill_signed(pick, value, shift) => if index_for(pick, gaps.size) is some(index) {
-        gap = gaps[index]
-        field = plain_number(value >> shift, gap.width, true, order)
-        if field is some(bits) and model.fill(index, bits) {
-          writer.fill_signed(gap, value >> shift)
-        } else {
-          expect writer.fill_signed(gap, value >> shift) fails _
-        }
-      }
-      :fill_bits(pick, start, source_order) => if index_for(pick, gaps.size) is some(index) {
-        gap = gaps[index]
-        bits = source_bits(start, gap.width, source_order)
-        if model.fill(index, plain_source_bits(start, gap.width, source_order)) {
-          writer.fill_bits(gap, bits)
-        } else {
-          expect writer.fill_bits(gap, bits) fails :gap_not_open(_)
-        }
-      }
-      :cut(cut) => {
-        position = match cut {
-          :anywhere(number) => number
-          :from_end(count) => model.bits.size - count
-          :near_gap(pick, offset) =>
-            offset + (index_for(pick, gaps.size).map(index => model.gaps[index].start) else 0)
-        }
-
-        if model.cut(position) {
-          writer.cut_to(position)
-        } else {
-          expect writer.cut_to(position) fails _
-        }
-      }
-      :take_bytes => { expect writer.take_bytes() == model.take_bytes() }
-      :finish => if model.bits.find_where(bit => bit is none) is some(unfilled) {
-        expect writer.finish() fails :unfilled_gap(unfilled)
-      } else {
-        model.align(8)
-        expect writer.finish() == model.take_bytes()
-      }
-    }
-
-    expect writer.position() == model.bits.size and 8 * writer.released_bytes == model.taken
-    for index, gap in gaps { expect writer.is_open(gap) == model.gaps[index].is_open }
+    trial.make(step)
+    trial.compare()
   }
 
   // Every bit is compared in the end, including those that a gap was still holding back.
-  for index, gap in gaps {
-    if model.fill(index, plain_source_bits(0, gap.width, order)) {
-      writer.fill_bits(gap, source_bits(0, gap.width, order))
-    }
-
-    expect writer.take_bytes() == model.take_bytes()
+  for index in 0..trial.gaps.size {
+    trial.fill_bits(index, 0, order)
+    trial.take_bytes()
   }
 
-  model.align(8)
-  expect writer.finish() == model.take_bytes()
+  expect trial.model.bits.all(bit => bit is not none)
+  trial.finish()
+}
+
+// A writer and its model. Each method makes a call on both, and the model says whether the writer
+// should refuse it. A gap has the same index here as in the model's list.
+type Trial { writer: Writer, model: PlainWriter, gaps: List<Gap> = [] }
+
+fn Trial.make(edit self, step: WriteStep) {
+  match step {
+    :unsigned(value, shift, width) => @write(:unsigned(value >> shift), width)
+    :signed(value, shift, width) => @write(:signed(value >> shift), width)
+    :unary(count, is_of_ones) => @write_unary(count, unary_code(is_of_ones))
+    :code(value, shift, k, is_rice) =>
+      @write_code(:unsigned(value >> code_shift(shift, k, is_rice)), k, is_rice)
+    :signed_code(value, shift, k, is_rice) =>
+      @write_code(:signed(value >> code_shift(shift, k, is_rice)), k, is_rice)
+    :symbol(symbol) => @write_symbol(symbol)
+    :splice(start, size, order) => @splice(start, size, order)
+    :align(boundary) => @align(boundary)
+    :reserve(width) => @reserve(width)
+    :over_limit(number) => {
+      expect @writer.align(number) fails :bad_boundary(number)
+      expect @writer.reserve(number) fails :width_over_limit(number)
+    }
+    :fill_unsigned(pick, value, shift) =>
+      @fill(@picked(pick) else return, :unsigned(value >> shift))
+    :fill_signed(pick, value, shift) => @fill(@picked(pick) else return, :signed(value >> shift))
+    :fill_bits(pick, start, order) => @fill_bits(@picked(pick) else return, start, order)
+    :cut(cut) => @cut_to(@position_for(cut))
+    :take_bytes => @take_bytes()
+    :finish => @finish()
+  }
 }
 
 // Keeps a Rice code's run under 256 bits, since the model has a Bool for each.
-fn rice_shift(shift: Shift, k: AnyK) -> Int { max(shift, 56 - k) }
+fn code_shift(shift: Shift, k: AnyK, is_rice: Bool) -> Int {
+  if is_rice { max(shift, 56 - k) } else { shift }
+}
+
+fn Trial.picked(self, pick: u8) -> Int? { index_for(pick, @gaps.size) }
+
+fn Trial.position_for(self, cut: Cut) -> Int {
+  match cut {
+    :anywhere(number) => number
+    :from_end(count) => @model.bits.size - count
+    :near_gap(pick, offset) =>
+      (@picked(pick).map(index => @model.gaps[index].start) else 0) + offset
+  }
+}
+
+fn Trial.compare(self) {
+  expect @writer.position() == @model.bits.size and 8 * @writer.released_bytes == @model.taken
+  for index, gap in @gaps { expect @writer.is_open(gap) == @model.gaps[index].is_open }
+}
+
+fn Trial.write(edit self, number: Number, width: Int) {
+  if number.plain_field(width, @model.order) is some(bits) {
+    number.write(edit @writer, width)
+    @model.append(bits)
+  } else {
+    expect number.write(edit @writer, width) fails _
+  }
+}
+
+fn Trial.write_unary(edit self, count: Int, code: NumberCode) {
+  @writer.write_code(u64(count), code)
+  @model.append(plain_codes.number_bits(count, code, @model.order))
+}
+
+fn Trial.write_code(edit self, number: Number, k: Int, is_rice: Bool) {
+  if 0 <= k <= 63 {
+    number.write_code(edit @writer, k, is_rice)
+    @model.append(number.plain_code(k, is_rice, @model.order))
+  } else {
+    expect number.write_code(edit @writer, k, is_rice) fails :bad_k(k)
+  }
+}
+
+fn Trial.write_symbol(edit self, symbol: Int) {
+  table = PrefixTable.of_pairs(pairs)
+  codes = plain_codes.table(pairs) else panic("the table is a valid one")
+  if codes.first_where(code => code.symbol == symbol) is some(code) {
+    @writer.write_symbol(symbol, table)
+    @model.append(code.bits)
+  } else {
+    expect @writer.write_symbol(symbol, table) fails :no_code(symbol)
+  }
+}
+
+fn Trial.splice(edit self, start: Int, size: Int, source_order: Order) {
+  @writer.write_bits(source_bits(start, size, source_order))
+  @model.append(plain_source_bits(start, size, source_order))
+}
+
+fn Trial.align(edit self, boundary: Int) {
+  if boundary >= 1 {
+    @writer.align(boundary)
+    @model.align(boundary)
+  } else {
+    expect @writer.align(boundary) fails :bad_boundary(_)
+  }
+}
+
+fn Trial.reserve(edit self, width: Int) {
+  if width >= 0 {
+    gap = @writer.reserve(width)
+    expect gap.position == @model.bits.size and gap.width == width
+    @gaps.push(gap)
+    @model.reserve(width)
+  } else {
+    expect @writer.reserve(width) fails :negative_width(_)
+  }
+}
+
+fn Trial.fill(edit self, index: Int, number: Number) {
+  gap = @gaps[index]
+  if number.plain_field(gap.width, @model.order) is some(bits) and @model.fill(index, bits) {
+    number.fill(edit @writer, gap)
+  } else {
+    expect number.fill(edit @writer, gap) fails _
+  }
+}
+
+fn Trial.fill_bits(edit self, index: Int, start: Int, source_order: Order) {
+  gap = @gaps[index]
+  bits = source_bits(start, gap.width, source_order)
+  if @model.fill(index, plain_source_bits(start, gap.width, source_order)) {
+    @writer.fill_bits(gap, bits)
+  } else {
+    expect @writer.fill_bits(gap, bits) fails :gap_not_open(_)
+  }
+}
+
+fn Trial.cut_to(edit self, position: Int) {
+  if @model.cut(position) {
+    @writer.cut_to(position)
+  } else {
+    expect @writer.cut_to(position) fails _
+  }
+}
+
+fn Trial.take_bytes(edit self) { expect @writer.take_bytes() == @model.take_bytes() }
+
+fn Trial.finish(edit self) {
+  if @model.bits.find_where(bit => bit is none) is some(unfilled) {
+    expect @writer.finish() fails :unfilled_gap(unfilled)
+  } else {
+    @model.align(8)
+    expect @writer.finish() == @model.take_bytes()
+  }
+}

@@ -1,11 +1,54 @@
-import bitio { NumberCode, Order, Reader, Writer }
+import bitio { NumberCode, Order, Reader, SignedCode, Writer }
 import codec
+import ./code_reads { CodeRead, check_code_read }
+import ./drawn { Count, pairs }
 import ./plain
 import ./plain_codes { number_bits, ones, power, zeros }
 
+test "Exp-Golomb, worked by hand" {
+  (order, expected) = each((Order.msb_first, "a6512768"), (Order.lsb_first, "6586e116"))
+  values: List<u64> = [0, 1, 2, 4, 8]
+  expect values.map(value => NumberCode.exp_golomb(0).size_of(value)) == [1, 3, 3, 5, 7]
+  expect SignedCode.exp_golomb(0).size_of(-3) == 5 and NumberCode.exp_golomb(2).size_of(9) == 5
+
+  var writer = Writer.new(order)
+  for value in values { writer.write_code(value, :exp_golomb(0)) }
+  writer.write_signed_code(-3, :exp_golomb(0))
+  writer.write_code(9, :exp_golomb(2))
+  bytes = writer.finish()
+  expect codec.hex(bytes) == expected
+
+  var reader = Reader.new(bytes, order)
+  for value in values { expect reader.read_code(:exp_golomb(0)) == value }
+  expect reader.peek_signed_code(:exp_golomb(0)) == -3
+  expect reader.read_signed_code(:exp_golomb(0)) == -3
+  expect reader.read_code(:exp_golomb(2)) == 9
+}
+
+test "unary and Rice, worked by hand" {
+  (order, expected) = each((Order.msb_first, "1c7280"), (Order.lsb_first, "38da00"))
+  var writer = Writer.new(order)
+  writer.write_code(3, :unary_of_zeros)
+  writer.write_code(2, :unary_of_ones)
+  writer.write_code(22, :rice(3))
+  writer.write_signed_code(-3, :rice(2))
+  expect writer.position() == 17
+
+  expect writer.write_code((1 << 32) + 1, :rice(0)) fails :run_too_long(_)
+  expect writer.write_code(1, :rice(64)) fails :bad_k(64)
+  expect writer.write_signed_code(1, :rice(-1)) fails :bad_k(-1)
+  expect writer.position() == 17
+  bytes = writer.finish()
+  expect codec.hex(bytes) == expected
+
+  var reader = Reader.new(bytes, order)
+  expect reader.read_code(:unary_of_zeros) == 3 and reader.read_code(:unary_of_ones) == 2
+  expect reader.read_code(:rice(3)) == 22 and reader.read_signed_code(:rice(2)) == -3
+}
+
 // Compares one code with the plain version, between other bits that are all `filler`, and reads it
 // back.
-fn check_code(value: u64, code: NumberCode, order: Order, offset: Int, filler: Bool) {
+fn check_round_trip(value: u64, code: NumberCode, order: Order, offset: Int, filler: Bool) {
   bits = number_bits(value, code, order)
   expect code.size_of(value) == bits.size
 
@@ -36,7 +79,7 @@ test "unary matches the plain version, for runs of several words at every alignm
   code = each(NumberCode.unary_of_zeros, :unary_of_ones)
   for offset in 0..8 {
     for value in 0..=130 {
-      check_code(u64(value), code, order, offset, value % 2 == offset % 2)
+      check_round_trip(u64(value), code, order, offset, value % 2 == offset % 2)
     }
   }
 }
@@ -47,7 +90,7 @@ test "Rice matches the plain version, for every k" {
     for quotient in [0, 1, 2, 63, 64, 65] {
       for remainder in [i128(0), power(k) / 3, power(k) - 1] {
         value = u64.of(quotient * power(k) + remainder) else continue
-        check_code(value, :rice(k), order, (k + quotient) % 8, remainder == 0)
+        check_round_trip(value, :rice(k), order, (k + quotient) % 8, remainder == 0)
       }
     }
   }
@@ -56,13 +99,28 @@ test "Rice matches the plain version, for every k" {
 test "Exp-Golomb matches the plain version, for every k, on both sides of each change in size" {
   order = each(Order.all)
   for k in 0..=63 {
-    check_code(u64.max_value(), :exp_golomb(k), order, k % 8, true)
+    check_round_trip(u64.max_value(), :exp_golomb(k), order, k % 8, true)
     for m in k..=64 {
       for step in [-1, 0] {
         value = u64.of(power(m) - power(k) + step) else continue
-        check_code(value, :exp_golomb(k), order, m % 8, step == 0)
+        check_round_trip(value, :exp_golomb(k), order, m % 8, step == 0)
       }
     }
+  }
+}
+
+// Noise seldom has a long run, so this input is made of runs.
+test "any bits give the number that the plain version finds, or the same failure" (
+  order: Order,
+  runs: List<(Bool, Count)>,
+  calls: List<CodeRead>,
+) {
+  input = runs.flat_map(((bit, count)) => List.filled(count, bit) + [not bit])
+  bytes = plain.pack(input, order)
+  var reader = Reader.new(bytes, order).subreader(input.size), position = 0
+  for call in calls {
+    position += check_code_read(edit reader, call, input[position..], pairs)
+    expect reader.position == position
   }
 }
 

@@ -1,5 +1,7 @@
 import bitio { Order, PrefixTable, Reader, Writer }
 import codec
+import ./code_reads { check_code_read }
+import ./drawn { AnySymbol }
 import ./plain
 import ./plain_codes
 
@@ -155,4 +157,43 @@ test "every symbol of the largest tables reads back" {
   var reader = Reader.new(bytes, order)
   for symbol in 0..65_536 { expect reader.read_symbol(table) == symbol }
   expect reader.remaining() == 0
+}
+
+type AnyLength = Int where -1 <= it <= 33
+type Length = Int where 0 <= it <= 32
+
+test "a table is refused just when the plain version's is" (given: List<(AnySymbol, AnyLength)>) {
+  listed = given.map(((symbol, length)) => (Int(symbol), Int(length)))
+  if plain_codes.table(listed) is none {
+    expect PrefixTable.of_pairs(listed) fails _
+  } else {
+    expect PrefixTable.of_pairs(listed) succeeds
+  }
+}
+
+test "any table agrees with the plain version, on each code and on what's near it" (
+  order: Order,
+  lengths: List<Length>,
+  after: List<Bool>,
+) {
+  // The symbols count down, so that their sequence isn't the one that they're listed in.
+  listed = List.filled_by(lengths.size, i => (lengths.size - i, Int(lengths[i])))
+  codes = plain_codes.table(listed) else {
+    expect PrefixTable.of_pairs(listed) fails :too_many_codes
+    return
+  }
+
+  table = PrefixTable.of_pairs(listed)
+  for code in codes {
+    var writer = Writer.new(order)
+    writer.write_symbol(code.symbol, table)
+    expect writer.finish() == plain.pack(code.bits, order)
+
+    for size in [code.bits.size, code.bits.size - 1, code.bits.size / 2] {
+      input = code.bits[..size] + after
+      bytes = plain.pack(input + plain_codes.ones(32), order)
+      var reader = Reader.new(bytes, order).subreader(input.size)
+      expect check_code_read(edit reader, :symbol, input, listed) == reader.position
+    }
+  }
 }

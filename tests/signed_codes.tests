@@ -1,48 +1,6 @@
-import bitio { NumberCode, Order, Reader, SignedCode, Writer }
-import codec
+import bitio { Order, Reader, SignedCode, Writer }
 import ./plain
 import ./plain_codes { ones, power, signed_bits, zeros }
-
-test "Exp-Golomb, worked by hand" {
-  (order, expected) = each((Order.msb_first, "a6512768"), (Order.lsb_first, "6586e116"))
-  values: List<u64> = [0, 1, 2, 4, 8]
-  expect values.map(value => NumberCode.exp_golomb(0).size_of(value)) == [1, 3, 3, 5, 7]
-  expect SignedCode.exp_golomb(0).size_of(-3) == 5 and NumberCode.exp_golomb(2).size_of(9) == 5
-
-  var writer = Writer.new(order)
-  for value in values { writer.write_code(value, :exp_golomb(0)) }
-  writer.write_signed_code(-3, :exp_golomb(0))
-  writer.write_code(9, :exp_golomb(2))
-  bytes = writer.finish()
-  expect codec.hex(bytes) == expected
-
-  var reader = Reader.new(bytes, order)
-  for value in values { expect reader.read_code(:exp_golomb(0)) == value }
-  expect reader.peek_signed_code(:exp_golomb(0)) == -3
-  expect reader.read_signed_code(:exp_golomb(0)) == -3
-  expect reader.read_code(:exp_golomb(2)) == 9
-}
-
-test "unary and Rice, worked by hand" {
-  (order, expected) = each((Order.msb_first, "1c7280"), (Order.lsb_first, "38da00"))
-  var writer = Writer.new(order)
-  writer.write_code(3, :unary_of_zeros)
-  writer.write_code(2, :unary_of_ones)
-  writer.write_code(22, :rice(3))
-  writer.write_signed_code(-3, :rice(2))
-  expect writer.position() == 17
-
-  expect writer.write_code((1 << 32) + 1, :rice(0)) fails :run_too_long(_)
-  expect writer.write_code(1, :rice(64)) fails :bad_k(64)
-  expect writer.write_signed_code(1, :rice(-1)) fails :bad_k(-1)
-  expect writer.position() == 17
-  bytes = writer.finish()
-  expect codec.hex(bytes) == expected
-
-  var reader = Reader.new(bytes, order)
-  expect reader.read_code(:unary_of_zeros) == 3 and reader.read_code(:unary_of_ones) == 2
-  expect reader.read_code(:rice(3)) == 22 and reader.read_signed_code(:rice(2)) == -3
-}
 
 test "the largest codes, read as the wrong kind and cut short" {
   var writer = Writer.new(:msb_first)

@@ -1,11 +1,10 @@
 import bitio { NumberCode, Order, ReadError, Reader, SignedCode }
-import ./plain
+import ./inputs { Input }
 import ./plain_codes { zeros }
 
 // Checks a read and a peek, signed and not. Zeros lie beyond the reader's end, and mustn't count.
 fn check_failure(bits: [Bool], code: NumberCode, order: Order, expected: ReadError) {
-  bytes = plain.pack(bits + zeros(64), order)
-  var reader = Reader.new(bytes, order).subreader(bits.size)
+  var reader = Input(bits, order, beyond: zeros(64)).reader()
   signed: SignedCode = match code {
     :rice(k) => :rice(k)
     :exp_golomb(k) => :exp_golomb(k)

@@ -2,6 +2,7 @@ import bitio { NumberCode, Order, Reader, SignedCode, Writer }
 import codec
 import ./code_reads { CodeRead, check_code_read }
 import ./drawn { Count, pairs }
+import ./inputs { Input }
 import ./plain
 import ./plain_codes { number_bits, ones, power, zeros }
 
@@ -116,8 +117,7 @@ test "any bits give the number that the plain version finds, or the same failure
   calls: List<CodeRead>,
 ) {
   input = runs.flat_map(((bit, count)) => List.filled(count, bit) + [not bit])
-  bytes = plain.pack(input, order)
-  var reader = Reader.new(bytes, order).subreader(input.size), position = 0
+  var reader = Input(input, order).reader(), position = 0
   for call in calls {
     position += check_code_read(edit reader, call, input[position..], pairs)
     expect reader.position == position

@@ -2,6 +2,7 @@ import bitio { Order, PrefixTable, Reader, Writer }
 import codec
 import ./code_reads { check_code_read }
 import ./drawn { AnySymbol }
+import ./inputs { Input }
 import ./plain
 import ./plain_codes
 
@@ -13,8 +14,8 @@ fn code_of(symbol: Int, table: PrefixTable) -> Text {
 
 // Reads from just these bits. Ones come after them, which a read mustn't look at.
 fn read_from(digits: Str, table: PrefixTable, order: Order) -> Int {
-  bytes = plain.pack(digits.bytes.map(digit => digit == '1') + plain_codes.ones(40), order)
-  var reader = Reader.new(bytes, order).subreader(digits.size)
+  bits = digits.bytes.map(digit => digit == '1')
+  var reader = Input(bits, order, beyond: plain_codes.ones(40)).reader()
   reader.read_symbol(table) catch e {
     expect reader.position == 0
     fail e
@@ -191,8 +192,7 @@ test "any table agrees with the plain version, on each code and on what's near i
 
     for size in [code.bits.size, code.bits.size - 1, code.bits.size / 2] {
       input = code.bits[..size] + after
-      bytes = plain.pack(input + plain_codes.ones(32), order)
-      var reader = Reader.new(bytes, order).subreader(input.size)
+      var reader = Input(input, order, beyond: plain_codes.ones(32)).reader()
       expect check_code_read(edit reader, :symbol, input, listed) == reader.position
     }
   }

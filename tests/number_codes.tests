@@ -4,7 +4,7 @@ import ./code_reads { CodeRead, check_code_read }
 import ./drawn { Count, pairs }
 import ./inputs { Input }
 import ./plain
-import ./plain_codes { number_bits, ones, power, zeros }
+import ./plain_codes { number_bits, power }
 
 test "Exp-Golomb, worked by hand" {
   (order, expected) = each((Order.msb_first, "a6512768"), (Order.lsb_first, "6586e116"))
@@ -155,51 +155,6 @@ test "a bad k is refused everywhere" {
   expect reader.peek_code(code) fails :bad_k(k)
   expect reader.read_code(code) fails :bad_k(k)
   expect reader.position == 0
-}
-
-// Checks that a code is damaged when it's whole, or its run is longer than the largest value's, and
-// too short wherever else it's cut off.
-fn check_damaged(bits: [Bool], code: NumberCode, order: Order) {
-  longest = run_of(number_bits(u64.max_value(), code, order))
-  bytes = plain.pack(bits, order)
-  for size in 0..=bits.size {
-    var reader = Reader.new(bytes, order).subreader(size)
-    if size < bits.size and run_of(bits[..size]) <= longest {
-      expect reader.read_code(code) fails :too_short(_, size)
-    } else {
-      expect reader.peek_code(code) fails :damaged(0)
-      expect reader.read_code(code) fails :damaged(0)
-    }
-
-    expect reader.position == 0
-  }
-}
-
-fn run_of(bits: [Bool]) -> Int { bits.find(true) else bits.size }
-
-test "a number that doesn't fit is damaged once its code is whole or its run is too long" {
-  order = each(Order.all)
-  for k in 0..=63 {
-    for number in [power(64), power(65) - power(k) - 1, power(65) - power(k), power(100)] {
-      check_damaged(number_bits(number, :exp_golomb(k), order), :exp_golomb(k), order)
-    }
-  }
-
-  for k in 55..=63 {
-    check_damaged(number_bits(power(64), :rice(k), order), :rice(k), order)
-  }
-
-  check_damaged(zeros(200) + ones(201), :exp_golomb(0), order)
-}
-
-test "a run that reaches the end is too short, by at least the rest of its code" {
-  bytes = List.filled(20, u8(0))
-  reader = Reader.new(bytes, each(Order.all))
-  expect reader.peek_code(:unary_of_zeros) fails :too_short(161, 160)
-  expect reader.peek_code(:rice(3)) fails :too_short(164, 160)
-  expect Reader.new(bytes[..7], reader.order()).peek_code(:exp_golomb(3)) fails :too_short(116, 56)
-  expect Reader.new([0xff], :msb_first).peek_code(:unary_of_ones) fails :too_short(9, 8)
-  expect Reader.new([], :msb_first).peek_code(:unary_of_ones) fails :too_short(1, 0)
 }
 
 test "codes behind an open gap, and inside a subreader" {

@@ -49,3 +49,19 @@ test "a boundary from damaged input is refused, and leaves the position where it
 
   expect reader.read_unsigned(8) == 0xab
 }
+
+test "a writer refuses a boundary that's below 1 or over 2^32" {
+  (order, byte) = each((Order.msb_first, u8(0xa0)), (:lsb_first, 0x05))
+  boundary = each(0, -1, Int.min_value(), (1 << 32) + 1, Int.max_value())
+  var writer = Writer.new(order)
+  writer.write_unsigned(5, 3)
+  expect writer.align(boundary) fails :bad_boundary(boundary)
+  expect writer.position() == 3 and writer.finish() == [byte]
+}
+
+test "the limit on a boundary holds even if no padding is needed" {
+  var writer = Writer.new(each(Order.all))
+  expect writer.align((1 << 32) + 1) fails :bad_boundary(_)
+  writer.align(1 << 32)
+  expect writer.position() == 0
+}

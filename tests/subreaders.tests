@@ -86,7 +86,6 @@ test "the bits around a subreader don't leak into it" {
   }
 }
 
-// NOTES.md asks the owner whether this should be refused.
 test "a mark from another input is taken as a position in this one" {
   var outer = Reader.new([0x12, 0x34, 0x56], :msb_first)
   outer.skip(4)

@@ -1,5 +1,5 @@
 import big { Integer, Nat }
-import bitio { Order, Reader, Writer }
+import bitio { Order, Reader, WriteError, Writer }
 import ../wide
 import ./plain
 
@@ -130,14 +130,17 @@ test "a narrow gap accepts just the big numbers that it would accept as small on
   }
 }
 
-test "a negative width is refused, as it is for a small number" {
-  width = each(-1, -8, Int.min_value())
-  unsigned = Nat.from_u64(each(0, 1))
-  signed = Integer.from_int(each(-1, 0, 1))
-  var writer = Writer.new(:msb_first)
-  writer.write_unsigned(0b101, 3)
+test "a width that's negative or over 2^32 is refused for any big number, as it is for a gap" {
+  (order, byte) = each((Order.msb_first, u8(0xa0)), (:lsb_first, 0x05))
+  width = each(-1, -8, Int.min_value(), (1 << 32) + 1, 1 << 48, Int.max_value())
+  expected: WriteError = if width < 0 { :negative_width(width) } else { :width_over_limit(width) }
+  number = Integer.from_int(each(-1, 0, 1))
+  var writer = Writer.new(order)
+  writer.write_unsigned(5, 3)
+
+  expect wide.write_unsigned(edit writer, number.magnitude, width) fails expected
+  expect wide.write_signed(edit writer, number, width) fails expected
+  expect writer.reserve(width) fails expected
   expect writer.write_unsigned(0, width) fails :bad_width(width)
-  expect wide.write_unsigned(edit writer, unsigned, width) fails :negative_width(width)
-  expect wide.write_signed(edit writer, signed, width) fails :negative_width(width)
-  expect writer.finish() == [0b101_00000]
+  expect writer.position() == 3 and writer.finish() == [byte]
 }

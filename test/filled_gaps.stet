@@ -1,7 +1,8 @@
 // Fills ten million gaps behind one that stays open.
 
 import bitio { Gap, Writer }
-import ./checks { check, check_peak_memory }
+import ./checks { check }
+import ./measures { check_peak_memory }
 
 const gap_count = 10_000_000
 

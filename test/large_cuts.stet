@@ -1,14 +1,9 @@
 // Cuts at sizes that are too large for a plain test.
 
 import bitio { Order, Reader, Writer }
+import ./checks { check }
 
 const record_count = 2_000_000
-
-data Mismatch { job: Text }
-
-fn check(is_right: Bool, job: Str) {
-  if not is_right { fail Mismatch { job } }
-}
 
 // Each record keeps an open gap and drops an attempt. It takes under a second, and would take hours
 // if a cut visited the bits or the gaps that are kept.

@@ -1,14 +1,9 @@
 // Writes and reads the longest runs, which take 512 MB each and so are too large for a plain test.
 
 import bitio { NumberCode, Order, Reader, Writer }
+import ./checks { check }
 
 const limit = 1 << 32
-
-data Mismatch { job: Text }
-
-fn check(is_right: Bool, job: Str) {
-  if not is_right { fail Mismatch { job } }
-}
 
 // The longest run that can be written, off a byte's boundary and with a bit after it.
 fn write_longest(value: u64, code: NumberCode, order: Order) {

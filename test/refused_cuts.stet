@@ -1,7 +1,8 @@
 // Tries cuts inside open gaps that have millions of others after them.
 
 import bitio { Order, Writer }
-import ./checks { check, check_time }
+import ./checks { check }
+import ./measures { check_time }
 
 fn refuse_cuts(edit writer: Writer, position: Int, count: Int) {
   var refusals = 0

@@ -1,7 +1,8 @@
 // Keeps 16 writers, each of which has held 64 MiB and then let go of it.
 
 import bitio { Order, Writer }
-import ./checks { check, check_peak_memory }
+import ./checks { check }
+import ./measures { check_peak_memory }
 
 fn try_poor_k(order: Order, is_cut: Bool) {
   var writers = List.filled_by(16, _ => Writer.new(order))

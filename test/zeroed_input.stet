@@ -1,7 +1,8 @@
 // Retries a code all the way through a long stretch of zeros.
 
 import bitio { NumberCode, Order, Reader, SignedCode }
-import ./checks { check, check_time }
+import ./checks { check }
+import ./measures { check_time }
 
 fn retry_exp_golomb(zeros: [u8], order: Order) {
   var reader = Reader.new(zeros, order), failures = 0

@@ -99,14 +99,13 @@ fn grow(edit bytes: List<u8>, needed: Int) {
   bytes.grow_to(needed + min(needed, max_prezeroed_bytes), 0)
 }
 
-// Keeps just the bits before this position. It zeroes only the bytes that held the others, and no
-// more of those than stay in the list.
-pub fn Buffer.truncate(edit self, position: Int) {
-  require 8 * @freed_bytes <= position <= @end()
-  claim @end() == position and @list() == (old self).list()[..@size]
+// Keeps just the first bits. It zeroes only the bytes that held the others, and no more of those
+// than stay in the list.
+pub fn Buffer.truncate(edit self, size: Int) {
+  require 0 <= size <= @size
+  claim @size == size and @list() == (old self).list()[..size]
   claim if (old self).is_clean() { @is_clean() }
 
-  size = @index_of(position)
   last = size >> 3
   used = (@size >> 3) + 1
   @size = size
@@ -126,10 +125,9 @@ inline fn shrink_if_sparse(edit bytes: List<u8>, edit most_bytes: Size) {
 }
 
 // Writes a field over bits that are still zero. The value has to fit the width.
-pub fn Buffer.fill(edit self, position: Int, value: u64, width: Width) {
-  require 8 * @freed_bytes <= position, position + width <= @end()
+pub fn Buffer.fill(edit self, index: Int, value: u64, width: Width) {
+  require 0 <= index, index + width <= @size
   spec before = (old self).list()
-  spec index = (old self).index_of(position)
 
   claim if (old self).is_clean()
       and is_unsigned_of(value, width)
@@ -137,46 +135,44 @@ pub fn Buffer.fill(edit self, position: Int, value: u64, width: Width) {
     @is_clean() and @list() == replaced(before, index, word_bits(value, width, @order))
   }
 
-  fields.store(edit @bytes, @index_of(position), value, width, @order)
+  fields.store(edit @bytes, index, value, width, @order)
 }
 
 // Writes a bit string over bits that are still zero.
-pub fn Buffer.fill_bits(edit self, position: Int, bits: Bits) {
-  require 8 * @freed_bytes <= position, position + bits.size <= @end()
+pub fn Buffer.fill_bits(edit self, index: Int, bits: Bits) {
+  require 0 <= index, index + bits.size <= @size
   spec before = (old self).list()
-  spec index = (old self).index_of(position)
 
   claim if (old self).is_clean() and are_zero(before, index, index + bits.size) {
     @is_clean() and @list() == replaced(before, index, bits.list())
   }
 
-  bits.copy_to(edit @bytes, @index_of(position), @order)
+  bits.copy_to(edit @bytes, index, @order)
 }
 
-pub fn Buffer.bits_from(self, position: Int) -> Bits {
-  require 8 * @freed_bytes <= position <= @end()
-  claim result.list() == @list()[@index_of(position)..] and result.order == @order
+pub fn Buffer.bits_from(self, index: Int) -> Bits {
+  require 0 <= index <= @size
+  claim result.list() == @list()[index..] and result.order == @order
 
-  Bits.new(@bytes, @order).part(@index_of(position), @end() - position)
+  Bits.new(@bytes, @order).part(index, @size - index)
 }
 
 // Returns a range of the stream's bytes, each of which has all eight of its bits.
 pub inline fn Buffer.whole_bytes(self, first: Int, end: Int) -> [u8] {
-  require @freed_bytes <= first <= end, 8 * end <= @end()
   claim unpacked(result, @order) == @list()[@index_of(8 * first)..@index_of(8 * end)]
 
-  @bytes[first - @freed_bytes..end - @freed_bytes]
+  @bytes[..@size >> 3][first - @freed_bytes..end - @freed_bytes]
 }
 
 // Frees the stream's bytes before this one, unless that would mean moving more than it frees. That
 // keeps the total work in proportion to what's written.
 pub inline fn Buffer.free_if_cheap(edit self, first_kept: Size) {
-  require @freed_bytes <= first_kept, 8 * first_kept <= @end()
+  require 0 <= first_kept - @freed_bytes <= @size >> 3
   claim @freed_bytes == old @freed_bytes or @freed_bytes == first_kept
   claim @list() == (old self).list()[8 * (@freed_bytes - old @freed_bytes)..]
   claim if (old self).is_clean() { @is_clean() }
 
-  // The bytes that are left are the ones that were moved.
+  // If it frees any bytes, the ones that it moves are no more than those.
   claim @freed_bytes == old @freed_bytes or @bytes.size <= first_kept - old @freed_bytes
 
   // Either way, the unwanted bytes are then less than half of the buffer.

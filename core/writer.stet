@@ -135,7 +135,7 @@ pub inline fn Writer.write_symbol(edit self, symbol: Int, table: PrefixTable) fa
 pub fn Writer.write_bits(edit self, bits: Bits) {
   claim @has_appended(old self, bits.size) and @newest(bits.size) == bits.list()
 
-  start = @position()
+  start = @buffer.size
   @buffer.append_zeros(bits.size)
   @buffer.fill_bits(start, bits)
 }
@@ -213,7 +213,7 @@ pub fn Writer.fill_bits(edit self, gap: Gap, bits: Bits) fails WriteError {
   if bits.size != gap.width { fail :wrong_size(bits.size, gap.width) }
   if gap.width == 0 { return }
   @close(gap)
-  @buffer.fill_bits(gap.position, bits)
+  @buffer.fill_bits(@buffer.index_of(gap.position), bits)
 }
 
 fn Writer.fill_field(edit self, gap: Gap, field: u64) fails WriteError {
@@ -224,7 +224,7 @@ fn Writer.fill_field(edit self, gap: Gap, field: u64) fails WriteError {
 
   if gap.width == 0 { return }
   @close(gap)
-  @buffer.fill(gap.position, field, gap.width)
+  @buffer.fill(@buffer.index_of(gap.position), field, gap.width)
 }
 
 fn Writer.close(edit self, gap: Gap) fails WriteError {
@@ -249,7 +249,7 @@ pub fn Writer.cut_to(edit self, position: Int) fails WriteError {
   if @gaps.open_across(position) is some(gap) { fail :inside_open_gap(position, gap.position) }
 
   @gaps.cut_to(position)
-  @buffer.truncate(position)
+  @buffer.truncate(@buffer.index_of(position))
   @buffer.free_if_cheap(@released_bytes)
 }
 
@@ -304,7 +304,7 @@ pub fn Writer.pending_bits(self) -> Bits fails WriteError {
   claim if succeeds { result.list() == @held() and result.order == @order() }
 
   @check_all_filled()
-  @buffer.bits_from(8 * @released_bytes)
+  @buffer.bits_from(@buffer.index_of(8 * @released_bytes))
 }
 
 fn Writer.check_all_filled(self) fails WriteError {

@@ -14,8 +14,6 @@
 
 ## Other rules
 - A gap of no bits is never open. It holds nothing back, needn't be filled, and can be filled any number of times.
-- A subreader aligns by its parent's positions, as the writer did. For a body that was written apart and spliced in, `Reader.of_bits(reader.read_bits(n))` counts from its own start.
-- A bit string that's spliced from the other order keeps its sequence, so a number inside it reads back mirrored.
 - A writer can go on after `finish`, from the next whole byte.
 - A cut's position is only a count. One that was saved before an earlier cut means whatever is at that bit now.
 - `rewind` also goes forward, to a mark that was made before an earlier rewind.

@@ -1,8 +1,19 @@
 # bitio
 
-A Stet package that reads and writes fields of any bit width, in either bit order. A writer can reserve a gap for a count that isn't known yet, and hands over its bytes as soon as no gap holds them back. It can also be cut back, to drop what it hasn't handed over. A reader can peek, rewind, and carve off subreaders. Both handle variable-length codes: unary, Rice, Exp-Golomb and canonical prefix codes.
+bitio is a Stet package for implementing compact binary formats, whose fields needn't be whole bytes. You append fields of any bit width to a `Writer`, and read them back with a `Reader`, in either bit order.
 
-Add it to your project with `stet add PATH/TO/THIS/FOLDER local/bitio`, and then:
+A writer can reserve a gap for a count that isn't known yet, and it hands over its bytes as soon as no gap holds them back. It can also be cut back, to drop what it hasn't handed over. A reader can peek, rewind, and carve off subreaders that stop after a given number of bits. Both handle unary, Rice, Exp-Golomb and canonical prefix codes.
+
+## A first program
+
+Run these commands in an empty folder. In the second, give the path of the folder that holds this README.
+
+```sh
+stet new . tool empty
+stet add PATH/TO/THIS/FOLDER local/bitio
+```
+
+Replace src/main.stet with this program. It writes a record that has a kind, a length and a body, and then reads it back.
 
 ```stet
 import local/bitio { Reader, Writer }
@@ -22,7 +33,21 @@ fn main() {
 }
 ```
 
-demo/main.stet is a longer program, which streams its output and skips records that it doesn't know.
+Now `stet run` prints `5 -1234`. The later examples run in the same way. demo/main.stet is a longer program, which streams its output and skips records that it doesn't know.
+
+## What you can rely on
+
+These rules are proved, for every width and alignment and in both orders:
+- A field or a code reads back exactly as it was written, and a value that's too wide for its field is refused.
+- A call that's refused changes nothing, so a read that runs short leaves the reader where it was.
+- No byte is handed over while it overlaps an unfilled gap, and a gap of one bit or more can be filled only once.
+- After a cut, none of the dropped bits comes out.
+- A subreader never reads outside its limits.
+- No input makes a reader panic, and no value, width or position makes a writer panic on a stream of up to 32 TiB.
+
+Some things are only tested. They include the time and the memory that calls take, which error most refusals give, and that the format in the proofs is the intended one. [What's proved](#whats-proved) and [What's only tested](#whats-only-tested) give the details.
+
+Four mistakes can give wrong data with no error. Each has a warning below, under [Gaps](#gaps), [Splices](#splices) or [Cutting a writer back](#cutting-a-writer-back).
 
 ## The calls
 
@@ -32,9 +57,9 @@ With `:msb_first`, each byte is filled from its highest bit, and a field begins 
 |-|-|
 | `write_unsigned(value, width)`, `write_signed(value, width)`, `write_bit(bit)` | Appends a field of 0 to 64 bits, and refuses a value that doesn't fit. |
 | `write_code(value, code)`, `write_signed_code(value, code)`, `write_symbol(symbol, table)` | Appends a [variable-length code](#variable-length-codes). |
-| `write_bits(bits)`, `write_bytes(bytes)` | Splices in a bit string or some bytes, at any alignment. |
+| `write_bits(bits)`, `write_bytes(bytes)` | [Splices in](#splices) a bit string or some bytes, at any alignment. |
 | `align(boundary = 8)` | Pads with zeros to a multiple of any boundary from 1 to 2^32. Any other fails with `bad_boundary`, even if no padding is needed. |
-| `reserve(width)` | Appends a gap of 0 to 2^32 bits, and returns its `Gap`. Any other width fails with `negative_width` or `width_over_limit`. |
+| `reserve(width)` | Appends a [gap](#gaps) of 0 to 2^32 bits, and returns its `Gap`. Any other width fails with `negative_width` or `width_over_limit`. |
 | `fill_unsigned(gap, value)`, `fill_signed(gap, value)`, `fill_bits(gap, bits)` | Fills a gap, once. Gaps can be filled in any sequence. |
 | `cut_to(position)` | [Drops everything](#cutting-a-writer-back) from an earlier position on. |
 | `take_bytes()` | Hands over the newly finished bytes, up to the first open gap. |
@@ -50,15 +75,29 @@ With `:msb_first`, each byte is filled from its highest bit, and a field begins 
 | `peek_code(code)`, `peek_signed_code(code)`, `peek_symbol(table)` | Gives the same answer without moving. |
 | `read_bits(count)` | Returns the next bits as a bit string, without copying. |
 | `skip(count)`, `align(boundary = 8)` | Moves ahead, whatever the bits hold. A negative count, or a boundary below 1, is refused. |
-| `mark()`, `rewind(mark)` | Saves a position, and returns to it. |
+| `mark()`, `rewind(mark)` | Saves a position as a [mark](#marks), and returns to it. |
 | `subreader(count)` | Returns a reader of just the next bits, and moves past them. It keeps its parent's positions, so it aligns as the writer did. |
 | `position`, `remaining()`, `order()` | Say where it stands. |
 
-A bit string is a `Bits`, which borrows its bytes. `Bits.new(bytes, order)` makes one, and it has `size`, `slice(start, end)` and `to_bytes()`. `Reader.of_bits(bits)` reads one, counting from its first bit.
-
 For a number of more than 64 bits, `import local/bitio/wide`. It has `write_`, `fill_` and `read_` functions for a `big.Nat` or a `big.Integer`, as in `wide.read_unsigned(edit reader, 128)`. A write refuses the same widths as `reserve`, whatever the value. A read, a splice and the stream's length have no such limit.
 
-Use a gap only with the writer that reserved it, and a mark only on the input that it came from. A gap doesn't know its writer, so another writer's is refused except in two cases. One that happens to match an open gap exactly fills that gap. One of no bits is accepted by any writer, and filling it changes nothing. A mark is just a position, and the reader from `Reader.of_bits` has an input of its own, so use `subreader` to share marks with a parent.
+### Gaps
+
+Use a gap only with the writer that reserved it. A gap doesn't know its writer, so another writer's is refused except in two cases. One that has the same place, width and history as an open gap fills that gap, as happens when two writers begin alike. One of no bits is accepted by any writer, and filling it changes nothing.
+
+**Warning: don't undo writes by going back to a saved copy of a writer.** A gap that was reserved after you saved the copy is then stale, but it can match a new gap in the same place, and fill that one with no error. [Cut the writer back](#cutting-a-writer-back) instead, since a gap that a cut has dropped is always refused.
+
+### Splices
+
+A bit string is a `Bits`, which borrows its bytes. `Bits.new(bytes, order)` makes one, and so do a writer's `pending_bits()` and a reader's `read_bits(count)`. It has `size`, `slice(start, end)` and `to_bytes()`. You can splice one into a writer with `write_bits`, or into a gap with `fill_bits`. `Reader.of_bits(bits)` reads one, counting from its first bit.
+
+**Warning: a body that aligns itself needs a reader of its own, if it's spliced in unaligned.** Its padding counts from its own start, but a subreader aligns by its parent's positions, and so reads the wrong bits with no error. Read such a body with `Reader.of_bits(reader.read_bits(count))`, and not with `subreader(count)`.
+
+**Warning: a splice between the two orders mirrors the numbers inside it.** The bits keep their sequence, so the byte 01 from an `:msb_first` string comes out of an `:lsb_first` writer as 80 in hex. Write a body in the order of the stream that it will go into.
+
+### Marks
+
+Use a mark only on the input that it came from. A reader and its subreaders share an input, and accept each other's marks within their own limits. A mark is just a position, so one from another input is taken as that position in this one. The reader from `Reader.of_bits` has an input of its own, so use `subreader` to share marks with a parent.
 
 ## Cutting a writer back
 
@@ -91,6 +130,8 @@ fn main() {
 ```
 
 A cut drops every field, code, splice, padding bit and gap from its position on, and the writer goes on from there. The position can be inside a field, or inside a gap that's been filled. What's before it stays as it is, so an open gap can still be filled, and a filled one keeps its value. A dropped gap isn't open, even if a new one is reserved in its place. Cutting to where the writer stands changes nothing.
+
+**Warning: a cut doesn't correct a length that's been filled.** If you fill a record's length and then trim its body, the length still counts the dropped bits, and it can't be filled again. Trim the record first, and fill its length afterward.
 
 | It fails with | If the position is |
 |-|-|
@@ -233,19 +274,18 @@ These hold for every width and alignment, in both orders. The claims are written
 
 **Panics**
 - No input, width, count, boundary, k or table makes a `Reader`'s method, a read in `wide`, `Bits.slice` or `Bits.to_bytes` panic. Nor does building a table, or `size_of`.
-- Nor does a `Writer` panic when it writes a field or a code, aligns, reserves, fills or hands over bytes, by its own methods or through `wide`, whatever the width or the boundary, so long as the stream, and any bit string that it's given, is at most 2^48 bits (32 TiB).
-- No position makes `cut_to` panic, on a stream of up to 32 TiB that has been cut fewer than 2^63 - 1 times.
+- No call that changes a `Writer` panics, by its own methods or through `wide`, whatever the value, width, boundary or position. That holds so long as the stream, and any bit string that it's given, is at most 2^48 bits (32 TiB), and the writer has been cut fewer than 2^63 - 1 times.
 
 The proofs assume the claims of Stet's standard library and of its package `big`, and say nothing about running out of memory.
 
 ## What's only tested
 
-- That core/layout.stet, core/code_layout.stet and the spec functions in core/prefix.stet describe the intended format. The tests compare the package with examples that were worked by hand, and with a separate plain version, for every width up to 64 at every alignment for every k and code length, and on generated tables and lists of calls. test/longest_runs.stet tries runs of 2^32 bits and more.
-- Which error a refused call fails with, apart from a read of a code. Also the numbers in any error and its message, and how a `Bits` is printed.
-- That another writer's gap is told apart from an open one by its place, its width and its history.
-- That a read stops early in a run that's too long, which test/zeroed_input.stet times.
-- What a fill or a cut costs. test/large_cuts.stet cuts after each of two million records, test/refused_cuts.stet tries cuts ahead of four million gaps, and test/filled_gaps.stet fills ten million gaps.
-- A writer's memory in bytes. tests/memory.tests measures it after each of a generated list of steps, and two scripts check a built program's peak.
+- No proof can show that core/layout.stet, core/code_layout.stet and the spec functions in core/prefix.stet describe the intended format. So the tests compare the package with examples that were worked by hand, and with a separate plain version, for every width up to 64 at every alignment, for every k and code length, and on generated tables and lists of calls. test/longest_runs.stet tries runs of 2^32 bits and more.
+- Which error a refused call fails with is only tested, apart from a read of a code. So are the numbers in any error, its message, and how a `Bits` is printed.
+- The tests show that another writer's gap is told apart from an open one by its place, its width and its history.
+- A read stops early in a run that's too long, which test/zeroed_input.stet times.
+- The cost of a fill or a cut is checked at full size. test/large_cuts.stet cuts after each of two million records, test/refused_cuts.stet tries cuts ahead of four million gaps, and test/filled_gaps.stet fills ten million gaps.
+- A writer's memory in bytes is measured. tests/memory.tests does that after each of a generated list of steps, and two scripts check a built program's peak.
 
 ## Speed
 
